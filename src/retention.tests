@@ -1,0 +1,155 @@
+import time
+import ./helpers { at }
+import ./schedule { Policy }
+
+// On this night, the tiers begin on January 5, December 31, December 14 and November 1.
+const tonight = "2027-01-07 03:00:00"
+const usual = Policy { recent_days: 2, days: 5, weeks: 3, months: 2 }
+
+fn judge_times(times: [Str], policy: Policy = usual) -> List<Verdict> {
+  judge(times.map(text => Mail { received_at: at(text) }), Schedule(policy, at(tonight)))
+}
+
+test "each tier keeps its earliest message, wherever that is in the file" {
+  expect judge_times([]).is_empty()
+  expect judge_times(["2027-01-05 10:00:00", "2027-01-05 09:00:00"]) == [:keep, :keep]
+  expect judge_times(["2027-01-04 10:00:00", "2027-01-04 09:00:00"]) == [:drop(:daily), :keep]
+  expect judge_times(["2026-12-20 23:59:59", "2026-12-14 00:00:00", "2026-12-21 00:00:00"])
+    == [:drop(:weekly), :keep, :keep]
+  expect judge_times(["2026-11-30 10:00:00", "2026-11-02 09:00:00", "2026-10-31 09:00:00"])
+    == [:drop(:monthly), :keep, :drop(:expired)]
+}
+
+test "a tie goes to the first in the file" {
+  tied = each("2027-01-04 10:00:00", "2026-12-15 10:00:00", "2026-11-15 10:00:00")
+  expect judge_times([tied, tied, tied]) is [:keep, :drop(_), :drop(_)]
+}
+
+test "a week that spans two months keeps the new month's earliest message too" {
+  times = ["2026-11-30 09:00:00", "2026-12-02 09:00:00", "2026-12-03 09:00:00"]
+  expect judge_times(times, Policy { ..usual, weeks: 9 }) == [:keep, :keep, :drop(:weekly)]
+  expect judge_times(times, Policy { ..usual, weeks: 9, months: 0 })
+    == [:keep, :drop(:weekly), :drop(:weekly)]
+}
+
+test "a protected message is kept, and competes like any other" {
+  mails = [
+    Mail { received_at: at("2027-01-03 08:00:00"), is_protected: true },
+    Mail { received_at: at("2027-01-03 09:00:00") },
+    Mail { received_at: at("2027-01-04 08:00:00") },
+    Mail { received_at: at("2027-01-04 09:00:00"), is_protected: true },
+    Mail { received_at: at("1999-01-01 00:00:00"), is_protected: true },
+    Mail { received_at: none },
+  ]
+
+  expect judge(mails, Schedule(usual, at(tonight)))
+    == [:keep, :drop(:daily), :keep, :keep, :keep, :keep]
+}
+
+type Few = u32 where it <= 4
+data SmallPolicy { recent_days: Few, days: Few, weeks: Few, months: Few }
+
+fn SmallPolicy.policy(self) -> Policy {
+  Policy { recent_days: @recent_days, days: @days, weeks: @weeks, months: @months }
+}
+
+// Only two times of day are used, so that ties are common.
+type HalfDays = Int where -4 <= it <= 300
+data Sample { age: HalfDays?, is_protected: Bool }
+
+fn Sample.mail(self) -> Mail {
+  Mail { received_at: @age.map(age => at(tonight) - 12h * age), is_protected: @is_protected }
+}
+
+fn survivors(mails: [Mail], policy: Policy, now: Moment) -> List<Mail> {
+  var kept = List<Mail>()
+  for index, verdict in judge(mails, Schedule(policy, now)) {
+    if verdict == :keep { kept.push(mails[index]) }
+  }
+
+  kept
+}
+
+test "pruning every night keeps what pruning once on the last night would" (
+  samples: List<Sample>,
+  small: SmallPolicy,
+) {
+  mails = samples.map(sample => sample.mail())
+  var nightly = copy mails
+  for nights_ago in reverse 0..=150 {
+    nightly = survivors(nightly, small.policy(), at(tonight) - 24h * nights_ago)
+  }
+
+  expect nightly == survivors(mails, small.policy(), at(tonight))
+}
+
+// Names the day, the week or the month of a moment, by the library's calendar.
+fn label(moment: Moment, rule: Rule) -> Text {
+  date = time.date(moment)
+  match rule {
+    :daily | :expired => "{date}"
+    :weekly => "{date.iso_week()}"
+    :monthly => "{date.year_month()}"
+  }
+}
+
+// Walks back a day at a time, using up the days, then the weeks, and then the months. Returns the
+// rule for each day that it passes, which is none for a recent one.
+fn model_calendar(policy: Policy, now: Moment) -> Map<Text, Rule?> {
+  var rules = Map<Text, Rule?>(), day = now + 24h * 3
+  while day >= now - 24h * Int(policy.recent_days) {
+    rules[label(day, :daily)] = none
+    day -= 24h
+  }
+
+  for (rule, count) in [
+    (Rule.daily, policy.days),
+    (Rule.weekly, policy.weeks),
+    (Rule.monthly, policy.months),
+  ] {
+    for _ in 0..count {
+      period = label(day, rule)
+      while label(day, rule) == period {
+        rules[label(day, :daily)] = rule
+        day -= 24h
+      }
+    }
+  }
+
+  rules
+}
+
+fn model_wins(mails: [Mail], index: Int, moment: Moment, rule: Rule) -> Bool {
+  for other, mail in mails {
+    rival = mail.received_at else continue
+    if label(rival, rule) == label(moment, rule) and (rival, other) < (moment, index) {
+      return false
+    }
+  }
+
+  true
+}
+
+fn model_verdict(mails: [Mail], index: Int, calendar: Map<Text, Rule?>, months: u32) -> Verdict {
+  if mails[index].is_protected { return :keep }
+  moment = mails[index].received_at else return :keep
+  tier = calendar.get(label(moment, :daily)) else return :drop(:expired)
+  rule = tier else return :keep
+  if model_wins(mails, index, moment, rule) { return :keep }
+  if months > 0 and model_wins(mails, index, moment, :monthly) { :keep } else { :drop(rule) }
+}
+
+fn expect_model_agrees(mails: [Mail], policy: Policy, now: Moment) {
+  calendar = model_calendar(policy, now)
+  expect judge(mails, Schedule(policy, now))
+    == List.filled_by(mails.size, index => model_verdict(mails, index, calendar, policy.months))
+}
+
+test "matches a slow model" (samples: List<Sample>, small: SmallPolicy) {
+  expect_model_agrees(samples.map(sample => sample.mail()), small.policy(), at(tonight))
+}
+
+test "matches the model on two messages a day, for a month of nights" {
+  mails = List.filled_by(200, age => Sample { age, is_protected: false }.mail())
+  expect_model_agrees(mails, usual, at(tonight) + 24h * each(0..31))
+}
