@@ -139,7 +139,7 @@ pub fn judge(mails: [Mail], schedule: Schedule) -> List<Verdict> {
   }
 
   // A month's earliest message isn't lost on its way through the newer tiers.
-  claim every index, mail in mails {
+  claim every index in 0..mails.size {
     if schedule.keeps_months() and is_earliest(mails, index, :month) {
       result[index] is :keep | :drop(:expired)
     }

@@ -1,0 +1,39 @@
+import ./helpers { at }
+
+const separator = "From ann@example.com Mon Jan  4 10:00:00 2027"
+
+fn summary_of(text: Str) -> Summary {
+  [message] = mbox.parse(text) else panic("a test needs exactly one message")
+  summarize(message)
+}
+
+fn is_protected(text: Str) -> Bool { summary_of("{separator}\n{text}").mail.is_protected }
+
+test "the sender and the time come from the From line, and the subject is decoded" {
+  text = "{separator}\nDate: Fri, 1 Jan 1999 00:00:00 +0000\nSubject: =?utf-8?q?Caf=C3=A9?=\n\nHi\n"
+  expect summary_of(text) == Summary {
+    mail: Mail { received_at: at("2027-01-04 10:00:00") },
+    sender: "ann@example.com",
+    subject: "Café",
+  }
+}
+
+test "a time zone is taken into account" {
+  expect summary_of("From 1@xxx Mon Jan 04 01:00:00 +0200 2027\n\n").mail.received_at
+    == at("2027-01-03 23:00:00")
+}
+
+test "a missing or impossible date is no receipt time" {
+  line = each("From ann@example.com", "From ann@example.com Tue Feb 30 10:00:00 2027")
+  expect summary_of("{line}\nSubject: Hi\n\n").mail.received_at is none
+}
+
+test "a flag counts only in the header" {
+  expect is_protected("X-Status: F\n\n")
+  expect is_protected("x-status: AF\r\n\r\n")
+  expect is_protected("X-Status: A\nX-Status: F\n\n")
+  expect is_protected("X-Mozilla-Status: 0005\n\n")
+  expect not is_protected("Status: RO\nX-Status: A\nX-Mozilla-Status: 0001\n\n")
+  expect not is_protected("Subject: Hi\n\nX-Status: F\n")
+  expect not is_protected("Subject: Hi\r\n\r\nX-Status: F\r\n")
+}

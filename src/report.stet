@@ -1,0 +1,43 @@
+// Words what a run tells its user.
+import printf
+import time
+import ./archive { Entry }
+import ./retention { Verdict }
+
+// Returns a line of tab-separated columns. Messages are numbered from 1, as mail readers do.
+fn line_for(index: Size, entry: Entry, reason: Str) -> Text {
+  summary = entry.summary
+  received_at = summary.mail.received_at.map(moment => "{time.Timestamp.of(moment)}") else "-"
+  sender = printf.replace_control_chars(summary.sender)
+  subject = printf.replace_control_chars(summary.subject)
+  "{index + 1}\t{reason}\t{received_at}\t{sender}\t{subject}"
+}
+
+// Returns a line for each message that's dropped, with the rule that drops it.
+pub fn dropped(entries: [Entry], verdicts: [Verdict]) -> List<Text> {
+  require entries.size == verdicts.size
+
+  var lines = List<Text>()
+  for index, verdict in verdicts {
+    if verdict is :drop(rule) { lines.push(line_for(index, entries[index], rule.text)) }
+  }
+
+  lines
+}
+
+// Returns a line for each message that's kept because the schedule can't judge it.
+pub fn warnings(entries: [Entry]) -> List<Text> {
+  var lines = List<Text>()
+  for index, entry in entries {
+    if entry.summary.mail.received_at is none {
+      lines.push(line_for(index, entry, "kept: no receipt time"))
+    }
+  }
+
+  lines
+}
+
+pub fn totals(verdicts: [Verdict]) -> Text {
+  kept = verdicts.count(verdict => verdict is :keep)
+  "would keep {kept.with_noun("message", "messages")} and drop {verdicts.size - kept}"
+}
