@@ -1,4 +1,4 @@
-// prune-mail ARCHIVE --days N --weeks N --months N [--recent N]
+// prune-mail ARCHIVE --days N --weeks N --months N [--recent N] [--dry-run]
 import cli
 import io
 import ./archive { Archive }
@@ -14,26 +14,39 @@ data Options {
   days: u32,          // then keep one message a day for N days
   weeks: u32,         // then one a week for N weeks
   months: u32,        // then one a month for N months
+  dry_run: Bool,      // list what would be dropped, and change nothing
 }
 
-Options is cli.Cli { archive as "ARCHIVE" }
+Options is cli.Cli { archive as "ARCHIVE", dry_run as "-n --dry-run" }
 
 fn Options.policy(self) -> Policy {
   Policy { recent_days: @recent, days: @days, weeks: @weeks, months: @months }
 }
 
-fn prune(path: Path, policy: Policy) {
+fn prune(path: Path, policy: Policy, is_dry_run: Bool) {
+  // A dry run changes no file.
+  claim if is_dry_run { Archive.replace never called }
+  claim never uses files except [files.read, Archive.replace]
+
   archive = Archive.read(path)
   mails = archive.entries.map(entry => entry.summary.mail)
   verdicts = retention.judge(mails, Schedule(policy, Clock.now()))
 
   for line in report.warnings(archive.entries) { io.print_error(line) }
-  io.with_stdout(add => for line in report.dropped(archive.entries, verdicts) { add("{line}\n") })
-  io.print_error(report.totals(verdicts))
+  if is_dry_run {
+    io.with_stdout(add => for line in report.dropped(archive.entries, verdicts) { add("{line}\n") })
+  } else {
+    archive.replace(verdicts)
+  }
+
+  io.print_error(report.totals(verdicts, is_dry_run))
 }
 
 fn main() -> u8 {
   options = cli.read<Options>("prune-mail") catch e { return cli.report(e) }
-  prune(options.archive.path(), options.policy()) catch e { return io.report(1, "prune-mail: {e}") }
+  prune(options.archive.path(), options.policy(), options.dry_run) catch e {
+    return io.report(1, "prune-mail: {e}")
+  }
+
   0
 }

@@ -1,6 +1,7 @@
 // These tests run the real main on a simulated machine.
-import tasks
-import server/scenarios { CommandResult, read_file, run_command, start_command, write_file }
+import server/scenarios {
+  CommandResult, check_all_or_nothing, read_file, read_file_bytes, run_command,
+}
 import ./helpers { at, stored }
 
 // On January 7, 2027, these tiers begin on January 5, December 31, December 14 and November 1.
@@ -24,6 +25,10 @@ fn sample() -> List<Text> {
   ]
 }
 
+fn pruned_sample() -> Text {
+  [1, 3, 4, 5, 7, 9, 10].map(index => sample()[index]).join("")
+}
+
 const undated_warning = "5\tkept: no receipt time\t-\tbob@example.com\tUndated\n"
 
 // Runs a test's commands on the night of January 7, 2027, with these contents in the file "mail".
@@ -36,7 +41,7 @@ fn with_archive(contents: [u8], scene: fn()) {
 
 test "a dry run lists each message that it would drop, with its rule" with scenarios {
   with_archive(sample().join(""), () => {
-    expect run_command("mail {tiers}") == CommandResult {
+    expect run_command("mail {tiers} --dry-run") == CommandResult {
       stdout: """
         1\ttoo old\t2020-05-01T08:00:00Z\tann@example.com\tAncient
         3\tone per month\t2026-11-20T09:00:00Z\tann@example.com\tLater in the month
@@ -54,14 +59,14 @@ test "a dry run lists each message that it would drop, with its rule" with scena
 test "the recent window is 30 days unless it's given" with scenarios {
   contents = stored("2026-12-07 23:59:59", "Out") + stored("2026-12-08 00:00:00", "In")
   with_archive(contents, () => {
-    expect run_command("mail --days 0 --weeks 0 --months 0").stdout
+    expect run_command("mail --days 0 --weeks 0 --months 0 -n").stdout
       == "1\ttoo old\t2026-12-07T23:59:59Z\tann@example.com\tOut\n"
   })
 }
 
 test "a subject can't add a line or a column, or control the terminal" with scenarios {
   with_archive(stored("2020-05-01 08:00:00", "=?utf-8?q?a=0Ab=09c=1B[2J?="), () => {
-    expect run_command("mail {tiers}").stdout
+    expect run_command("mail {tiers} -n").stdout
       == "1\ttoo old\t2020-05-01T08:00:00Z\tann@example.com\ta\u{fffd}b\u{fffd}c\u{fffd}[2J\n"
   })
 }
@@ -69,7 +74,7 @@ test "a subject can't add a line or a column, or control the terminal" with scen
 test "an empty archive has nothing to drop" with scenarios {
   with_archive("", () => {
     expect run_command("mail {tiers}")
-      == CommandResult { stderr: "would keep 0 messages and drop 0\n" }
+      == CommandResult { stderr: "kept 0 messages and dropped 0\n" }
   })
 }
 
@@ -91,4 +96,47 @@ test "a count that's missing or negative is refused" with scenarios {
     expect run_command("mail {counts}").exit_code == 2
     expect read_file("mail") == sample().join("")
   })
+}
+
+test "a real run drops what the dry run listed, and a second drops nothing" with scenarios {
+  with_archive(sample().join(""), () => {
+    expect run_command("mail {tiers}")
+      == CommandResult { stderr: "{undated_warning}kept 7 messages and dropped 4\n" }
+    expect read_file("mail") == pruned_sample()
+
+    expect run_command("mail {tiers}").stderr.ends_with("kept 7 messages and dropped 0\n")
+    expect read_file("mail") == pruned_sample()
+  })
+}
+
+// Ways to store a message that reading it and writing it again would change.
+table Oddity   | header: Str           | body: Str {
+  plain        | ""                    | "Hello.\n"
+  quoted       | ""                    | ">From here\n>>From there\n"
+  unquoted     | ""                    | "Hi.\n\nFrom here on\n"
+  with_length  | "Content-Length: 7\n" | "Hello.\n"
+  wrong_length | "Content-Length: 3\n" | "Hello.\n"
+  blank_lines  | "Status: RO\n"        | "\n\n\n"
+}
+
+data Piece { oddity: Oddity, has_cr_lf: Bool, noise: List<u8>, is_old: Bool }
+
+fn Piece.bytes(self) -> List<u8> {
+  received_at = if @is_old { "2020-05-01 08:00:00" } else { "2027-01-06 08:00:00" }
+  text = stored(received_at, "Odd", @oddity.header, @oddity.body)
+  noise = @noise.filter(byte => byte != '\n')
+  concat([if @has_cr_lf { text.replace("\n", "\r\n") } else { text }, "x", noise, "\n"])
+}
+
+test "kept messages keep their order and their bytes" (pieces: List<Piece>) with scenarios {
+  unfinished = "From ann@example.com Wed Jan  6 08:00:00 2027\nSubject: No line ending"
+  with_archive(concat([pieces.flat_map(piece => piece.bytes()), unfinished]), () => {
+    expect run_command("mail {tiers}").exit_code == 0
+    kept = pieces.filter(piece => not piece.is_old).flat_map(piece => piece.bytes())
+    expect read_file_bytes("mail") == concat([kept, unfinished])
+  })
+}
+
+test "whatever fails, the archive is the old one or the pruned one" with scenarios {
+  with_archive(sample().join(""), () => check_all_or_nothing("mail {tiers}"))
 }

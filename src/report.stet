@@ -37,7 +37,9 @@ pub fn warnings(entries: [Entry]) -> List<Text> {
   lines
 }
 
-pub fn totals(verdicts: [Verdict]) -> Text {
-  kept = verdicts.count(verdict => verdict is :keep)
-  "would keep {kept.with_noun("message", "messages")} and drop {verdicts.size - kept}"
+pub fn totals(verdicts: [Verdict], is_dry_run: Bool) -> Text {
+  kept_count = verdicts.count(verdict => verdict is :keep)
+  kept = kept_count.with_noun("message", "messages")
+  rest = (verdicts.size - kept_count).with_commas()
+  if is_dry_run { "would keep {kept} and drop {rest}" } else { "kept {kept} and dropped {rest}" }
 }

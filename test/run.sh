@@ -7,6 +7,17 @@ flagged='From ann@example.com Fri May  1 09:00:00 2020\nX-Status: F\n\nHello.\n\
 printf "$old$flagged" > mail
 cp mail original
 
-"$PROGRAM" mail --days 1 --weeks 1 --months 1 > listed
+"$PROGRAM" mail --days 1 --weeks 1 --months 1 --dry-run > listed
 printf '1\ttoo old\t2020-05-01T08:00:00Z\tann@example.com\tOld\n' | cmp - listed
 cmp original mail
+
+# A real run follows a link, keeps the file's mode and leaves nothing else behind.
+mkdir store
+mv mail store/mail
+chmod 640 store/mail
+ln -s store/mail link
+"$PROGRAM" link --days 1 --weeks 1 --months 1
+printf "$flagged" | cmp - store/mail
+test -L link
+test "$(ls -l store/mail | cut -c 1-10)" = -rw-r-----
+test "$(ls -A store)" = mail

@@ -1,0 +1,46 @@
+import system { FakeDisk }
+import ./helpers { stored }
+
+const dropped = stored("2020-05-01 08:00:00", "Dropped")
+
+// It's large enough to take several writes.
+fn kept() -> Text {
+  stored("2020-05-02 08:00:00", "Kept", body: "0123456789\n".repeat(30_000))
+}
+
+fn original() -> List<u8> { concat([kept(), dropped, kept()]) }
+
+const verdicts: List<Verdict> = [:keep, :drop(:expired), :keep]
+
+fn disk_with_archive() -> FakeDisk {
+  var disk = FakeDisk.new()
+  disk.files["mail"] = original()
+  disk
+}
+
+with Fs, Disk, FileInfo, FileControl = disk_with_archive()
+
+test "the pruned copy is fully written and synced before it replaces the original" {
+  pruned = concat([kept(), kept()])
+  Archive.read("mail").replace(verdicts)
+
+  expect Disk.publish.calls.size == 1
+  expect before Disk.publish(_, _, _) {
+    Disk.write_at.calls.flat_map(call => call.args.data) == pruned
+      and last Disk.sync_yielding returned :done
+  }
+
+  expect before Disk.write_at(_, _, _) { Disk.sync_yielding never called }
+  expect Fs.files["mail"] == pruned
+}
+
+test "a full disk leaves the original, and no copy" {
+  Fs.free_bytes = 400_000
+  expect Archive.read("mail").replace(verdicts) fails io.Error { reason: :full, .. }
+  expect Fs.files.keys() == ["mail"] and Fs.files["mail"] == original()
+}
+
+test "with nothing to drop, nothing is written" {
+  Archive.read("mail").replace([:keep, :keep, :keep])
+  expect Disk.write_at never called and Disk.publish never called
+}
