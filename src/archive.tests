@@ -44,3 +44,22 @@ test "with nothing to drop, nothing is written" {
   Archive.read("mail").replace([:keep, :keep, :keep])
   expect Disk.write_at never called and Disk.publish never called
 }
+
+test "a change since the archive was read stops the swap, even if the size is the same" {
+  archive = Archive.read("mail")
+  Fs.time += 1_000_000_000
+  io.open_to_write("mail").write_at(5, "A")
+  edited = io.read("mail")
+
+  expect archive.replace(verdicts) fails InUse {}
+  expect Fs.files.keys() == ["mail"] and Fs.files["mail"] == edited
+}
+
+test "a program that has the archive locked, or open for writing, stops the swap" {
+  is_writer = each(true, false)
+  other = if is_writer { io.open_to_write("mail") } else { io.open("mail") }
+  if not is_writer { expect Disk.lock(other.handle, 0, 1 << 61, :shared) == :done }
+
+  expect Archive.read("mail").replace(verdicts) fails InUse {}
+  expect Fs.files.keys() == ["mail"] and Fs.files["mail"] == original()
+}

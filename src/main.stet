@@ -1,7 +1,7 @@
 // prune-mail ARCHIVE --days N --weeks N --months N [--recent N] [--dry-run]
 import cli
 import io
-import ./archive { Archive }
+import ./archive { Archive, InUse }
 import ./report
 import ./retention
 import ./schedule { Policy, Schedule }
@@ -45,7 +45,10 @@ fn prune(path: Path, policy: Policy, is_dry_run: Bool) {
 fn main() -> u8 {
   options = cli.read<Options>("prune-mail") catch e { return cli.report(e) }
   prune(options.archive.path(), options.policy(), options.dry_run) catch e {
-    return io.report(1, "prune-mail: {e}")
+    return match e {
+      InUse(_) => io.report(3, "prune-mail: the archive is in use, so it wasn't pruned. Try again")
+      else => io.report(1, "prune-mail: {e}")
+    }
   }
 
   0

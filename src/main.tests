@@ -1,6 +1,8 @@
 // These tests run the real main on a simulated machine.
+import sim
+import system { Disk }
 import server/scenarios {
-  CommandResult, check_all_or_nothing, read_file, read_file_bytes, run_command,
+  CommandResult, check_all_or_nothing, check_concurrent, read_file, read_file_bytes, run_command,
 }
 import ./helpers { at, stored }
 
@@ -139,4 +141,51 @@ test "kept messages keep their order and their bytes" (pieces: List<Piece>) with
 
 test "whatever fails, the archive is the old one or the pruned one" with scenarios {
   with_archive(sample().join(""), () => check_all_or_nothing("mail {tiers}"))
+}
+
+table Concurrent | arguments: Str {
+  dry_run        | "mail --recent 2 --days 5 --weeks 3 --months 2 --dry-run"
+  fewer_days     | "mail --recent 0 --days 9 --weeks 0 --months 0"
+  fewer_months   | "mail --recent 9 --days 0 --weeks 3 --months 0"
+}
+
+test "two runs at once act as if one ran after the other" (first: Concurrent, second: Concurrent)
+    with scenarios {
+  with_archive(sample().join(""), () => {
+    check_concurrent(first.arguments, second.arguments, busy: ["the archive is in use"])
+  })
+}
+
+// Adds a message as a delivery agent does. Returns false if the archive is locked, in which case
+// the agent would try again later.
+fn deliver(text: Str) -> Bool {
+  scenarios.main_host().run_function(() => append_under_lock(text) catch e { panic("{e}") })
+}
+
+fn append_under_lock(text: Str) -> Bool {
+  file = io.open_to_write("mail", create: false)
+  if Disk.lock(file.handle, 0, 1 << 61, :exclusive) is :failed(:busy) { return false }
+  file.add(text)
+  true
+}
+
+test "mail that's delivered at any point of a run isn't lost" with scenarios {
+  with_archive(sample().join(""), () => {
+    arrival = stored("2027-01-07 03:00:00", "New")
+    operation = each(1..=40)
+    (result, was_delivered) = sim.pause_at_file_operation(
+      operation,
+      1m,
+      () => run_command("mail {tiers}"),
+      _ => deliver(arrival),
+    )
+
+    if operation == 40 { expect was_delivered is none }  // So no operation was left out.
+    if was_delivered != true { expect result.exit_code == 0 and deliver(arrival) }
+    if result.exit_code == 3 {
+      expect read_file("mail") == sample().join("") + arrival
+    } else {
+      expect result.exit_code == 0 and read_file("mail") == pruned_sample() + arrival
+    }
+  })
 }

@@ -21,3 +21,23 @@ printf "$flagged" | cmp - store/mail
 test -L link
 test "$(ls -l store/mail | cut -c 1-10)" = -rw-r-----
 test "$(ls -A store)" = mail
+
+# It gives way to a mail program that holds an fcntl lock.
+cp original store/mail
+python3 - <<'PYTHON'
+import fcntl, os, subprocess
+with open("store/mail") as archive:
+    fcntl.lockf(archive, fcntl.LOCK_SH)
+    run = subprocess.run([os.environ["PROGRAM"], "link", "--days=1", "--weeks=1", "--months=1"])
+    assert run.returncode == 3, run.returncode
+PYTHON
+cmp original store/mail
+
+# It gives way to one that only has the file open for writing, which just Linux can tell.
+if [ "$(uname)" = Linux ]; then
+  code=0
+  "$PROGRAM" link --days 1 --weeks 1 --months 1 3>> store/mail || code=$?
+  test "$code" = 3
+  cmp original store/mail
+fi
+test "$(ls -A store)" = mail
