@@ -37,3 +37,21 @@ test "a flag counts only in the header" {
   expect not is_protected("Subject: Hi\n\nX-Status: F\n")
   expect not is_protected("Subject: Hi\r\n\r\nX-Status: F\r\n")
 }
+
+test "a flag below a malformed line still counts" {
+  expect is_protected("Subject: Broken\nacross lines\nX-Status: F\n\n")
+  expect not is_protected("X-Status: A\nbroken\n FOLDED\n\n")
+}
+
+test "Gmail's star is a flag" {
+  expect is_protected("X-Gmail-Labels: Inbox,Starred,Opened\n\n")
+  expect is_protected("X-Gmail-Labels: Inbox,\r\n Starred\r\n\r\n")
+  expect is_protected("X-Gmail-Labels: =?UTF-8?Q?Caf=C3=A9,Starred?=\n\n")
+  expect not is_protected("X-Gmail-Labels: Inbox,Not Starred\n\n")
+}
+
+test "a flag is found whatever the line above it holds" (noise: List<u8>) {
+  line = noise.filter(byte => byte != '\n')
+  bytes = concat(["x", line, "\nX-Status: F\n\nHello.\n"])
+  expect summarize(mbox.Message { bytes }).mail.is_protected
+}
