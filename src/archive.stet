@@ -2,7 +2,6 @@
 import file_changes
 import io
 import system { Disk }
-import extra/mbox
 import ./message { Summary }
 import ./retention { Verdict }
 
@@ -17,11 +16,10 @@ pub data InUse {}
 
 // Only one message is in memory at a time.
 fn read_entries(file: io.File) -> List<Entry> {
-  var reader = mbox.Reader.new(), at: Size = 0, start: Size = 0, entries = List<Entry>()
-  reader.max_message_bytes = system.no_limit
+  var reader = message.new_reader(), at: Size = 0, start: Size = 0, entries = List<Entry>()
   while reader.next(() => file.next_at(edit at)) is some(next) {
     end = reader.offset()
-    entries.push(Entry { start, end, summary: message.summarize(next) })
+    entries.push(Entry { start, end, summary: message.summarize(next, is_first: start == 0) })
     start = end
   }
 

@@ -111,6 +111,25 @@ test "a real run drops what the dry run listed, and a second drops nothing" with
   })
 }
 
+test "a message with an unusual From line isn't dropped with the one before it" with scenarios {
+  contents = stored("2020-05-01 08:00:00", "Ancient") + "From root\nSubject: Undated\n\nHello.\n\n"
+  with_archive(contents, () => {
+    warning = "1\tkept: may hold a second message\t2020-05-01T08:00:00Z\tann@example.com\tAncient\n"
+    expect run_command("mail {tiers}")
+      == CommandResult { stderr: "{warning}kept 1 message and dropped 0\n" }
+    expect read_file("mail") == contents
+  })
+}
+
+test "a folder's own data is kept, and takes no message's place" with scenarios {
+  subject = "DON'T DELETE THIS MESSAGE -- FOLDER INTERNAL DATA"
+  folder_data = stored(each("2020-05-01 08:00:00", "2026-11-01 08:00:00"), subject, "X-IMAP: 1 2\n")
+  with_archive(folder_data + sample().join(""), () => {
+    expect not run_command("mail {tiers}").stderr.contains(subject)
+    expect read_file("mail") == folder_data + pruned_sample()
+  })
+}
+
 // Ways to store a message that reading it and writing it again would change.
 table Oddity   | header: Str           | body: Str {
   plain        | ""                    | "Hello.\n"

@@ -1,10 +1,26 @@
 // Reads what the program needs to know from one message.
+import system
+import time
 import extra/mbox
 import extra/mime
 import ./retention { Mail }
 
+// Why the schedule can't judge a message. It's kept, and the user is told.
+pub table Doubt    | text: Str {
+  undated          | "no receipt time"
+  may_hide_another | "may hold a second message"
+}
+
 // The sender and the subject are only for reports, and may hold any characters.
-pub data Summary { mail: Mail, sender: Text, subject: Text }
+pub data Summary { mail: Mail, doubt: Doubt? = none, sender: Text, subject: Text }
+
+// Returns a reader of the messages that `summarize` takes.
+pub fn new_reader() -> mbox.Reader {
+  var reader = mbox.Reader.new()
+  reader.max_message_bytes = system.no_limit
+  reader.keeps_quoting = true  // `may_hide_another` has to tell ">From " from "From ".
+  reader
+}
 
 const field_name_chars = ascii_set_where(c => c is '!'..='9' | ';'..='~')
 
@@ -40,13 +56,55 @@ fn is_starred(fields: mime.Headers) -> Bool {
   labels.split(',').any(label => label.trim() == "Starred")
 }
 
-pub fn summarize(message: mbox.Message) -> Summary {
+// Programs that have no date to write use the start of 1970, in any time zone, or an earlier one.
+// Git uses this one.
+const git_placeholder = Moment.from_seconds(1_000_684_800)  // 2001-09-17T00:00:00Z
+
+fn is_placeholder(moment: Moment) -> Bool {
+  time.date(moment).year <= 1970 or moment == git_placeholder
+}
+
+// Whether a From line inside the message is followed by a header. The reader runs two messages
+// together if the second's From line is unusual, as "From root" is, or if the first's
+// Content-Length covers both. Dropping the first would then lose the second unseen.
+fn may_hide_another(bytes: [u8]) -> Bool {
+  var follows_from_line = false
+  for line in bytes.split('\n') {
+    if follows_from_line and is_field(line) and line.contains(": ") { return true }
+    follows_from_line = line.starts_with("From ")
+  }
+
+  false
+}
+
+pub fn summarize(message: mbox.Message, is_first: Bool) -> Summary {
+  // Whatever is reported as kept is protected.
+  claim if result.doubt is not none { result.mail.is_protected }
+
   header = well_formed_header(message.bytes)
   fields = mime.Headers.parse(header)
-  is_flagged = has_flag(header) or is_starred(fields)
-  Summary {
-    mail: Mail { received_at: message.received_at, is_protected: is_flagged },
-    sender: message.sender,
-    subject: fields.get_text("subject") else "",
+  sender = message.sender
+  subject = fields.get_text("subject") else ""
+
+  // This isn't mail. With no time, it's kept, and takes no real message's place.
+  if is_first and message.is_folder_data() {
+    return Summary { mail: Mail { received_at: none }, sender, subject }
   }
+
+  received_at = if message.received_at is some(moment) and not is_placeholder(moment) {
+    moment
+  } else {
+    none
+  }
+
+  doubt: Doubt? = if received_at is none {
+    :undated
+  } else if may_hide_another(message.bytes) {
+    :may_hide_another
+  } else {
+    none
+  }
+
+  is_protected = has_flag(header) or is_starred(fields) or doubt is not none
+  Summary { mail: Mail { received_at, is_protected }, doubt, sender, subject }
 }

@@ -3,8 +3,10 @@ import ./helpers { at }
 const separator = "From ann@example.com Mon Jan  4 10:00:00 2027"
 
 fn summary_of(text: Str) -> Summary {
-  [message] = mbox.parse(text) else panic("a test needs exactly one message")
-  summarize(message)
+  var reader = new_reader(), input: List<u8>? = copy text.bytes
+  message = reader.next(() => input.take()) else panic("a test has no message")
+  expect reader.offset() == text.size
+  summarize(message, is_first: false)
 }
 
 fn is_protected(text: Str) -> Bool { summary_of("{separator}\n{text}").mail.is_protected }
@@ -53,5 +55,34 @@ test "Gmail's star is a flag" {
 test "a flag is found whatever the line above it holds" (noise: List<u8>) {
   line = noise.filter(byte => byte != '\n')
   bytes = concat(["x", line, "\nX-Status: F\n\nHello.\n"])
-  expect summarize(mbox.Message { bytes }).mail.is_protected
+  expect summarize(mbox.Message { bytes }, is_first: false).mail.is_protected
+}
+
+test "a placeholder date is no receipt time" {
+  date = each(
+    "Thu Jan  1 00:00:00 1970",
+    "Thu Jan  1 01:00:00 1970",
+    "Mon Jan  1 00:00:00 1965",
+    "Mon Sep 17 00:00:00 2001",
+  )
+  summary = summary_of("From MAILER-DAEMON {date}\nSubject: Hi\n\n")
+  expect summary.mail.received_at is none and summary.doubt == :undated
+}
+
+test "a message that may hide another is in doubt" {
+  expect summary_of("{separator}\n\nHi\n\nFrom root\nSubject: Hidden\n\n").doubt
+    == :may_hide_another
+
+  body = "Hi\n\n{separator}\nX-Status: F\n\nHidden\n"
+  expect summary_of("{separator}\nContent-Length: {body.size}\n\n{body}\n").doubt
+    == :may_hide_another
+}
+
+test "prose and quoted From lines raise no doubt" {
+  body = each(
+    "From here on\nit's easy.",
+    "From the site\nhttps://example.com",
+    ">{separator}\nSubject: Quoted",
+  )
+  expect summary_of("{separator}\n\n{body}\n\n").doubt is none
 }

@@ -29,8 +29,8 @@ pub fn dropped(entries: [Entry], verdicts: [Verdict]) -> List<Text> {
 pub fn warnings(entries: [Entry]) -> List<Text> {
   var lines = List<Text>()
   for index, entry in entries {
-    if entry.summary.mail.received_at is none {
-      lines.push(line_for(index, entry, "kept: no receipt time"))
+    if entry.summary.doubt is some(doubt) {
+      lines.push(line_for(index, entry, "kept: {doubt.text}"))
     }
   }
 

@@ -1,7 +1,8 @@
 // Decides which messages are kept.
 import ./schedule { Period, Schedule }
 
-// What the decision needs to know about a message. A flagged one is protected.
+// What the decision needs to know about a message. It's protected if it's flagged, or if
+// there's doubt about what it holds.
 pub data Mail { received_at: Moment?, is_protected: Bool = false }
 
 // The rules that can drop a message.
