@@ -13,6 +13,9 @@
   to another message.
 - **Is mail older than the last month dropped?** Here it is, which is how "the rest are dropped" is
   read. A large `--months` keeps one per month for good.
+- **Where does the receipt time come from?** Here it's the date on the message's From line, and never
+  the Date or Received fields, which a sender can write. An archive whose From lines have no dates is
+  therefore kept whole.
 
 ## Rules that must always hold
 1. A message that I flagged is never dropped. Nor is a recent one, or one with no receipt time,
@@ -24,3 +27,17 @@
 5. A dry run changes nothing, and lists just what a real run would drop, each with its rule.
 6. Whatever fails, I have the whole old archive or the whole pruned one.
 7. Mail that's delivered or flagged while the pruned copy is being made isn't lost.
+
+## Other rules
+- A message is flagged if X-Status has an F, X-Mozilla-Status has Thunderbird's star, or
+  X-Gmail-Labels has `Starred`. One that's marked as deleted is treated like any other.
+- A From line's date is in UTC unless it has a numeric offset. One that can't be read, as with a zone
+  name such as PST, is no receipt time. Nor is a placeholder: any date before 1971, or git's.
+- The weekly and the monthly tier usually begin partway through a week or a month. That part counts
+  as the first of the N.
+- A message that has an unquoted From line inside it, followed by a header, is kept and reported. It
+  may be two messages that couldn't be told apart.
+- The first message is kept, and not reported, if it's Dovecot's or Alpine's folder data.
+- If nothing is dropped, the archive isn't rewritten. If everything is, it's left as an empty file.
+- The pruned archive keeps the original's permissions. A symbolic link to it is followed, and stays.
+- A killed run may leave a hidden copy beside the archive. The next run that drops mail removes it.
