@@ -40,13 +40,13 @@ message twice, or as much of the file as a wrong Content-Length field claims.
 - Given each message's receipt time and flag, one that's flagged or has no time is never dropped.
 - Mail that's no older than the recent window, or is dated in the future, is never dropped.
 - In each tier the earliest message of a day, week or month is kept, and the first in the file wins a
-  tie. A month's earliest isn't dropped on its way to the monthly tier. Every other message is
-  dropped, by the rule of its tier, unless one of the lines above keeps it.
+  tie. If there's a monthly tier, a month's earliest isn't dropped on its way there. Any other message
+  is dropped by the rule of its tier, unless it's flagged, recent or one that can't be judged.
 - A dry run changes no file.
 
 ## What's only tested
 - Splitting the archive into messages, and finding their times and flags.
-- The calendar: which week or month a time falls in, and where those two tiers begin.
+- The calendar: which day, week or month a time falls in, and which of the older tiers.
 - Pruning nightly keeps the same messages as pruning once on the last night.
 - The dry run's list and the pruned copy follow those decisions, and kept messages keep their order
   and their bytes.
