@@ -2,7 +2,7 @@
 import system
 import time
 import extra/mbox
-import extra/mime
+import ./header
 import ./retention { Mail }
 
 // Why the schedule can't judge a message. It's kept, and the user is told.
@@ -29,33 +29,6 @@ fn is_field(line: [u8]) -> Bool {
   name_end > 0 and line.get(name_end) == ':'
 }
 
-// Returns the header without any malformed lines. The libraries stop at the first of those, and so
-// would miss a flag that a mail reader has added below it.
-fn well_formed_header(bytes: [u8]) -> List<u8> {
-  var header = List<u8>(), is_in_field = false
-  for line in bytes.split('\n') {
-    if line is [] | ['\r'] { break }
-    if line is not [' ' | '\t', ..] { is_in_field = is_field(line) }
-    if is_in_field {
-      header.extend(line)
-      header.push('\n')
-    }
-  }
-
-  header
-}
-
-fn has_flag(header: [u8]) -> Bool {
-  var message = mbox.Message { bytes: header }
-  message.take_flags().standard.has(:flagged)
-}
-
-// Gmail's export writes a flag as a label.
-fn is_starred(fields: mime.Headers) -> Bool {
-  labels = fields.get_text("x-gmail-labels") else return false
-  labels.split(',').any(label => label.trim() == "Starred")
-}
-
 // Programs that have no date to write use the start of 1970, in any time zone, or an earlier one.
 // Git uses this one.
 const git_placeholder = Moment.from_seconds(1_000_684_800)  // 2001-09-17T00:00:00Z
@@ -78,13 +51,22 @@ fn may_hide_another(bytes: [u8]) -> Bool {
 }
 
 pub fn summarize(message: mbox.Message, is_first: Bool) -> Summary {
+  // No flag is missed, whatever else the header holds.
+  claim if header.has_flag(message.bytes) {
+    result.mail.is_protected or result.mail.received_at is none
+  }
+
+  // Nothing else exempts a message from the schedule.
+  claim if result.mail.is_protected {
+    header.may_have_flag(message.bytes) or result.doubt is not none
+  }
+
   // Whatever is reported as kept is protected.
   claim if result.doubt is not none { result.mail.is_protected }
 
-  header = well_formed_header(message.bytes)
-  fields = mime.Headers.parse(header)
+  fields = header.fields(message.bytes)
   sender = message.sender
-  subject = fields.get_text("subject") else ""
+  subject = header.subject(fields)
 
   // This isn't mail. With no time, it's kept, and takes no real message's place.
   if is_first and message.is_folder_data() {
@@ -105,6 +87,6 @@ pub fn summarize(message: mbox.Message, is_first: Bool) -> Summary {
     none
   }
 
-  is_protected = has_flag(header) or is_starred(fields) or doubt is not none
+  is_protected = fields.any(field => header.is_flag(field)) or doubt is not none
   Summary { mail: Mail { received_at, is_protected }, doubt, sender, subject }
 }

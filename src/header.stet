@@ -1,0 +1,165 @@
+// Finds the fields of a message's header, and the flags among them. The libraries stop at a
+// malformed line, and so would miss a flag that a mail reader has added below it.
+import extra/mime
+
+pub spec fn starts_line(bytes: [u8], at: Int) -> Bool {
+  0 <= at < bytes.size and (at == 0 or bytes[at - 1] == '\n')
+}
+
+pub spec fn starts_empty_line(bytes: [u8], at: Int) -> Bool {
+  starts_line(bytes, at)
+    and (bytes[at] == '\n' or (bytes[at] == '\r' and bytes.get(at + 1) == '\n'))
+}
+
+// A field ends with the message, or at a line break that no indent follows.
+spec fn ends_field(bytes: [u8], at: Int) -> Bool {
+  at == bytes.size or (bytes.get(at) == '\n' and bytes.get(at + 1) is not some(' ' | '\t'))
+}
+
+// Whether `bytes[start..end]` is one whole field, above the first empty line. A malformed line
+// counts as a field.
+spec fn is_field_at(bytes: [u8], start: Int, end: Int) -> Bool {
+  0 <= start < end <= bytes.size
+    and (start == 0 or ends_field(bytes, start - 1))
+    and ends_field(bytes, end)
+    and (every at in start..end { not ends_field(bytes, at) })
+    and (every at in 0..=start { not starts_empty_line(bytes, at) })
+}
+
+spec fn is_field_of(bytes: [u8], field: [u8]) -> Bool {
+  any start in 0..bytes.size {
+    any end in 0..=bytes.size {
+      is_field_at(bytes, start, end) and field == bytes[start..end]
+    }
+  }
+}
+
+spec fn is_named(field: [u8], name: Str) -> Bool {
+  field.has(':') and field.cut(':').0.trim_end().equals_no_case_ascii(name)
+}
+
+spec fn lists_star(labels: [u8]) -> Bool {
+  labels.parts(',').any(label => label.trim() == "Starred")
+}
+
+// Whether a field is one of the three flags. This leaves out a label that has to be decoded.
+spec fn shows_flag(field: [u8]) -> Bool {
+  value = field.cut(':').1 else return false
+  (is_named(field, "X-Status") and value.has('F'))
+    or (is_named(field, "X-Mozilla-Status")
+      and value.trim().parse_digits(16) is some(bits)
+      and bits % 8 >= 4)
+    or (is_named(field, "X-Gmail-Labels") and lists_star(value))
+}
+
+spec fn may_show_flag(field: [u8]) -> Bool {
+  shows_flag(field) or is_named(field, "X-Gmail-Labels")
+}
+
+// Whether a message has a flag anywhere in its header.
+pub spec fn has_flag(bytes: [u8]) -> Bool {
+  any start in 0..bytes.size {
+    any end in 0..=bytes.size {
+      is_field_at(bytes, start, end) and shows_flag(bytes[start..end])
+    }
+  }
+}
+
+// The same, but any list of Gmail's labels will do.
+pub spec fn may_have_flag(bytes: [u8]) -> Bool {
+  any start in 0..bytes.size {
+    any end in 0..=bytes.size {
+      is_field_at(bytes, start, end) and may_show_flag(bytes[start..end])
+    }
+  }
+}
+
+pub fn starts_with_empty_line(bytes: [u8]) -> Bool { bytes is ['\n', ..] | ['\r', '\n', ..] }
+
+pub fn line_end(bytes: [u8], start: Size) -> Size {
+  require start <= bytes.size
+  claim start <= result <= bytes.size and (result == bytes.size or bytes[result] == '\n')
+  claim every at in start..result { bytes[at] != '\n' }
+
+  start + bytes[start..].find_or_end('\n')
+}
+
+fn field_end(bytes: [u8], start: Size) -> Size {
+  require start <= bytes.size
+  claim start <= result <= bytes.size and ends_field(bytes, result)
+  claim every at in start..result { not ends_field(bytes, at) }
+
+  var end = line_end(bytes, start)
+  while bytes.get(end + 1) is some(' ' | '\t') { end = line_end(bytes, end + 1) }
+  end
+}
+
+// Returns the header's fields as they're stored, each with any lines that continue it.
+pub fn fields(bytes: [u8]) -> List<[u8]> {
+  claim every from: Int {
+    every to: Int {
+      if is_field_at(bytes, from, to) { result.has(bytes[from..to]) }
+    }
+  }
+
+  claim every field in result { is_field_of(bytes, field) }
+
+  var found = List<[u8]>(), start: Size = 0
+  while start < bytes.size and not starts_with_empty_line(bytes[start..]) {
+    invariant start == 0 or ends_field(bytes, start - 1)
+    invariant every at in 0..start { not starts_empty_line(bytes, at) }
+    invariant every field in found { is_field_of(bytes, field) }
+    invariant every from in 0..start {
+      every to: Int {
+        if is_field_at(bytes, from, to) { found.has(bytes[from..to]) }
+      }
+    }
+
+    end = field_end(bytes, start)
+    prove is_field_at(bytes, start, end)
+    found.push(bytes[start..end])
+    start = end + 1
+  }
+
+  found
+}
+
+// Returns the field's value, if it has this name. Old mail may have spaces before the colon.
+fn value_of(field: [u8], name: Str) -> [u8]? {
+  (written, value) = field.cut(':')
+  if written.trim_end().equals_no_case_ascii(name) { value } else { none }
+}
+
+fn decode(value: [u8]) -> Text {
+  mime.decode_header_text(value.replace("\r\n", "").replace("\n", "").trim())
+}
+
+pub fn subject(fields: [[u8]]) -> Text {
+  for field in fields {
+    if value_of(field, "Subject") is some(value) { return decode(value) }
+  }
+
+  ""
+}
+
+fn has_star(labels: [u8]) -> Bool {
+  claim result == lists_star(labels)
+
+  labels.split(',').any(label => label.trim() == "Starred")
+}
+
+const thunderbird_star = 4
+
+pub fn is_flag(field: [u8]) -> Bool {
+  claim if shows_flag(field) { result }
+  claim if result { may_show_flag(field) }
+
+  if value_of(field, "X-Status") is some(letters) { return letters.has('F') }
+  if value_of(field, "X-Mozilla-Status") is some(digits) {
+    return digits.trim().parse_digits(16) is some(bits) and (bits & thunderbird_star) != 0
+  }
+
+  // Gmail's export writes a flag as a label, and encodes the list if it isn't all ASCII.
+  labels = value_of(field, "X-Gmail-Labels") else return false
+  has_star(labels) or has_star(decode(labels))
+}
