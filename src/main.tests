@@ -112,7 +112,8 @@ test "a real run drops what the dry run listed, and a second drops nothing" with
 }
 
 test "a message with an unusual From line isn't dropped with the one before it" with scenarios {
-  contents = stored("2020-05-01 08:00:00", "Ancient") + "From root\nSubject: Undated\n\nHello.\n\n"
+  header = each("Subject: Undated", "Subject:u\nX-Status: F")
+  contents = stored("2020-05-01 08:00:00", "Ancient") + "From root\n{header}\n\nHello.\n\n"
   with_archive(contents, () => {
     warning = "1\tkept: may hold a second message\t2020-05-01T08:00:00Z\tann@example.com\tAncient\n"
     expect run_command("mail {tiers}")

@@ -2,6 +2,7 @@
 import system
 import time
 import extra/mbox
+import ./boundaries
 import ./header
 import ./retention { Mail }
 
@@ -22,13 +23,6 @@ pub fn new_reader() -> mbox.Reader {
   reader
 }
 
-const field_name_chars = ascii_set_where(c => c is '!'..='9' | ';'..='~')
-
-fn is_field(line: [u8]) -> Bool {
-  name_end = line.skip(0, field_name_chars)
-  name_end > 0 and line.get(name_end) == ':'
-}
-
 // Programs that have no date to write use the start of 1970, in any time zone, or an earlier one.
 // Git uses this one.
 const git_placeholder = Moment.from_seconds(1_000_684_800)  // 2001-09-17T00:00:00Z
@@ -37,23 +31,15 @@ fn is_placeholder(moment: Moment) -> Bool {
   time.date(moment).year <= 1970 or moment == git_placeholder
 }
 
-// Whether a From line inside the message is followed by a header. The reader runs two messages
-// together if the second's From line is unusual, as "From root" is, or if the first's
-// Content-Length covers both. Dropping the first would then lose the second unseen.
-fn may_hide_another(bytes: [u8]) -> Bool {
-  var follows_from_line = false
-  for line in bytes.split('\n') {
-    if follows_from_line and is_field(line) and line.contains(": ") { return true }
-    follows_from_line = line.starts_with("From ")
-  }
-
-  false
-}
-
 pub fn summarize(message: mbox.Message, is_first: Bool) -> Summary {
   // No flag is missed, whatever else the header holds.
   claim if header.has_flag(message.bytes) {
     result.mail.is_protected or result.mail.received_at is none
+  }
+
+  // Nor is a second message, flagged or not, that the reader has joined to this one.
+  claim if boundaries.has_inner_header(message.bytes) {
+    result.doubt is not none or (is_first and result.mail.received_at is none)
   }
 
   // Nothing else exempts a message from the schedule.
@@ -63,6 +49,12 @@ pub fn summarize(message: mbox.Message, is_first: Bool) -> Summary {
 
   // Whatever is reported as kept is protected.
   claim if result.doubt is not none { result.mail.is_protected }
+
+  // A message with no time is reported, unless it's first in the file and may be the folder's data.
+  claim if result.mail.received_at is none { result.doubt is not none or is_first }
+
+  // The time is the From line's, and nothing that's inside the message.
+  claim result.mail.received_at is none or result.mail.received_at == message.received_at
 
   fields = header.fields(message.bytes)
   sender = message.sender
@@ -81,7 +73,7 @@ pub fn summarize(message: mbox.Message, is_first: Bool) -> Summary {
 
   doubt: Doubt? = if received_at is none {
     :undated
-  } else if may_hide_another(message.bytes) {
+  } else if boundaries.may_hide_another(message.bytes) {
     :may_hide_another
   } else {
     none

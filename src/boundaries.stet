@@ -1,0 +1,79 @@
+// Notices where the reader may have divided the archive in the wrong place.
+import ./header { line_end, starts_empty_line, starts_line, starts_with_empty_line }
+
+// Whether a line that starts at `at` has a field's name and then a colon, and isn't a web address.
+spec fn starts_field(bytes: [u8], at: Int, colon: Int) -> Bool {
+  starts_line(bytes, at)
+    and at < colon < bytes.size
+    and bytes[colon] == ':'
+    and (every index in at..colon { '!' <= bytes[index] <= '~' and bytes[index] != ':' })
+    and not (appears_at(bytes, "http://", at) or appears_at(bytes, "https://", at))
+}
+
+// Whether an unquoted From line starts at `from`, with no empty line from there to `at`.
+spec fn is_below_from_line(bytes: [u8], from: Int, at: Int) -> Bool {
+  from < at
+    and starts_line(bytes, from)
+    and appears_at(bytes, "From ", from)
+    and every index in from..at { not starts_empty_line(bytes, index) }
+}
+
+// Whether a message has a From line inside it, and a field anywhere in the paragraph below that.
+pub spec fn has_inner_header(bytes: [u8]) -> Bool {
+  any from in 0..bytes.size {
+    any at in 0..bytes.size {
+      any colon in 0..bytes.size {
+        is_below_from_line(bytes, from, at) and starts_field(bytes, at, colon)
+      }
+    }
+  }
+}
+
+const field_name_chars = ascii_set_where(c => c is '!'..='9' | ';'..='~')
+const blanks = ascii_set(" \t")
+
+fn looks_like_field(line: [u8]) -> Bool {
+  if line.starts_with("http://") or line.starts_with("https://") { return false }
+  name_end = line.skip(0, field_name_chars)
+  name_end > 0 and line.get(line.skip(name_end, blanks)) == ':'
+}
+
+// Whether a From line inside the message is followed by a header. The reader runs two messages
+// together if the second's From line is unusual, as "From root" is, or if the first's
+// Content-Length covers both. Dropping the first would then lose the second unseen.
+pub fn may_hide_another(bytes: [u8]) -> Bool {
+  claim if has_inner_header(bytes) { result }
+
+  // Mail with no "From " in it is never in doubt, and most mail has none.
+  claim if result { bytes.contains("From ") }
+
+  if not bytes.contains("From ") { return false }
+
+  var start: Size = 0, follows_from_line = false
+  while start < bytes.size {
+    invariant starts_line(bytes, start) or start >= bytes.size
+    invariant follows_from_line
+      or start > bytes.size
+      or every from in 0..start { not is_below_from_line(bytes, from, start) }
+    invariant every from: Int {
+      every at in 0..start {
+        every colon: Int {
+          not (is_below_from_line(bytes, from, at) and starts_field(bytes, at, colon))
+        }
+      }
+    }
+
+    end = line_end(bytes, start)
+    line = bytes[start..end]
+    prove every colon: Int {
+      if starts_field(bytes, start, colon) { looks_like_field(line) }
+    }
+
+    if follows_from_line and looks_like_field(line) { return true }
+    if starts_with_empty_line(bytes[start..]) { follows_from_line = false }
+    if line.starts_with("From ") { follows_from_line = true }
+    start = end + 1
+  }
+
+  false
+}
