@@ -1,4 +1,5 @@
 // Notices where the reader may have divided the archive in the wrong place.
+import extra/mbox
 import ./header { line_end, starts_empty_line, starts_line, starts_with_empty_line }
 
 // Whether a line that starts at `at` has a field's name and then a colon, and isn't a web address.
@@ -38,9 +39,25 @@ fn looks_like_field(line: [u8]) -> Bool {
   name_end > 0 and line.get(line.skip(name_end, blanks)) == ':'
 }
 
+// Whether a dated From line has been joined to the end of another line. That happens when mail is
+// appended to a file that lacks its last line ending, as after an interrupted delivery.
+fn ends_with_from_line(line: [u8]) -> Bool {
+  var at = line.find_bytes("From ") else return false
+  while line[at + 1..].find_bytes("From ") is some(gap) { at += 1 + gap }
+
+  // It's only quoted, in a reply or in the field that Postfix makes of it.
+  before = line[..at]
+  if before.starts_with(">") and before.all(byte => byte is '>' | ' ') { return false }
+  if before == "X-Mailbox-Line: " { return false }
+
+  messages = mbox.parse(concat([line[at..], "\n"])) catch mbox.FormatError(_) { return false }
+  messages.any(message => message.received_at is not none)
+}
+
 // Whether a From line inside the message is followed by a header. The reader runs two messages
-// together if the second's From line is unusual, as "From root" is, or if the first's
-// Content-Length covers both. Dropping the first would then lose the second unseen.
+// together if the second's From line is unusual, as "From root" is, if it doesn't start a line,
+// or if the first's Content-Length covers both. Dropping the first would then lose the second
+// unseen.
 pub fn may_hide_another(bytes: [u8]) -> Bool {
   claim if has_inner_header(bytes) { result }
 
@@ -71,9 +88,15 @@ pub fn may_hide_another(bytes: [u8]) -> Bool {
 
     if follows_from_line and looks_like_field(line) { return true }
     if starts_with_empty_line(bytes[start..]) { follows_from_line = false }
-    if line.starts_with("From ") { follows_from_line = true }
+    if line.starts_with("From ") or ends_with_from_line(line) { follows_from_line = true }
     start = end + 1
   }
 
   false
+}
+
+// Whether a message has only prose where its header should be. The reader has then probably cut it
+// off the message before it, at an unquoted From line in that one's body.
+pub fn may_be_fragment(fields: [[u8]]) -> Bool {
+  not fields.is_empty() and not fields.any(field => looks_like_field(field))
 }

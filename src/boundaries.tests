@@ -9,3 +9,22 @@ test "a field doesn't count above the From line, or in a later paragraph" {
   text = "Subject: Old\n\nNote: one\nFrom here on\nit's easy: really.\n\nNote: two\n"
   expect not may_hide_another(text.replace("\n", each("\n", "\r\n")))
 }
+
+const from_line = "From bob@example.com Thu Jan  7 08:00:00 2027"
+
+test "a dated From line counts at the end of another line" {
+  before = each("Hi", " ", "To: ", "> Hi", "Sent From ", "From her", "\u{feff}", "\0\0")
+  text = "Subject: Old\n\n{before}{from_line}\nX-Status: F\n\nHidden\n"
+  expect may_hide_another(text.replace("\n", each("\n", "\r\n")))
+}
+
+test "one that's quoted or has no date doesn't" {
+  line = each(
+    ">>{from_line}",
+    "> > {from_line}",
+    "X-Mailbox-Line: {from_line}",
+    "Subject: News From bob@example.com",
+    "Subject: News From Paris",
+  )
+  expect not may_hide_another("{line}\nTo: ann@example.com\n\nHi\n")
+}

@@ -122,6 +122,29 @@ test "a message with an unusual From line isn't dropped with the one before it" 
   })
 }
 
+test "mail that was appended to an unfinished message isn't dropped with it" with scenarios {
+  ancient = stored("2020-05-01 08:00:00", "Ancient")
+  from_line_size = ancient.cut('\n').0.size + 1
+  torn = ancient[..each(from_line_size..ancient.size)]
+  arrival = stored("2027-01-06 08:00:00", "New")
+  with_archive(torn + arrival, () => {
+    expect run_command("mail {tiers}").exit_code == 0
+    expect read_file("mail") == if torn.ends_with("\n") { arrival } else { torn + arrival }
+  })
+}
+
+test "a flagged message doesn't lose what follows a From line in its body" with scenarios {
+  body = "The log says:\nFrom bob@example.com Sun Nov  1 08:00:00 2026\nand then it stops.\n"
+  contents = stored("2020-05-01 08:00:00", "Flagged", "X-Status: F\n", body)
+    + stored("2026-11-03 09:00:00", "First of the month")
+  with_archive(contents + stored("2026-11-04 09:00:00", "Later"), () => {
+    warning = "2\tkept: may be part of the message before it\t-\tbob@example.com\t\n"
+    expect run_command("mail {tiers}")
+      == CommandResult { stderr: "{warning}kept 3 messages and dropped 1\n" }
+    expect read_file("mail") == contents
+  })
+}
+
 test "a folder's own data is kept, and takes no message's place" with scenarios {
   subject = "DON'T DELETE THIS MESSAGE -- FOLDER INTERNAL DATA"
   folder_data = stored(each("2020-05-01 08:00:00", "2026-11-01 08:00:00"), subject, "X-IMAP: 1 2\n")

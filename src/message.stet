@@ -10,6 +10,7 @@ import ./retention { Mail }
 pub table Doubt    | text: Str {
   undated          | "no receipt time"
   may_hide_another | "may hold a second message"
+  may_be_fragment  | "may be part of the message before it"
 }
 
 // The sender and the subject are only for reports, and may hold any characters.
@@ -63,6 +64,12 @@ pub fn summarize(message: mbox.Message, is_first: Bool) -> Summary {
   // This isn't mail. With no time, it's kept, and takes no real message's place.
   if is_first and message.is_folder_data() {
     return Summary { mail: Mail { received_at: none }, sender, subject }
+  }
+
+  // With no time, this takes no real message's place either.
+  if not is_first and boundaries.may_be_fragment(fields) {
+    mail = Mail { received_at: none, is_protected: true }
+    return Summary { mail, doubt: :may_be_fragment, sender, subject }
   }
 
   received_at = if message.received_at is some(moment) and not is_placeholder(moment) {
