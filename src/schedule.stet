@@ -1,6 +1,7 @@
 // Divides the calendar into tiers, counting back from today. Days are in UTC, and weeks begin on
 // Monday.
 import time
+import ./calendar
 
 // How much to keep. Each tier begins where the one above it ends.
 pub data Policy { recent_days: u32, days: u32, weeks: u32, months: u32 }
@@ -41,10 +42,48 @@ fn weeks_before(end: Int, count: u32) -> Int {
 
 // The same, for months. It stops at the year 0, where the calendar begins.
 fn months_before(end: Int, count: u32) -> Int {
+  claim result <= end
+  claim every day: time.DayNumber {
+    if day < end <= 2_932_897 {
+      (result <= day)
+        == (calendar.months_between(time.date_of_epoch_day(day), time.date_of_epoch_day(end - 1))
+          < count)
+    }
+  }
+
+  prove every day: time.DayNumber {
+    if day < end {
+      calendar.months_between(time.date_of_epoch_day(day), time.date_of_epoch_day(end - 1)) >= 0
+    }
+  } by {
+    time.date_round_trip_from_day(day)
+    time.date_round_trip_from_day(end - 1)
+    time.epoch_day_is_monotonic(time.date_of_epoch_day(end - 1), time.date_of_epoch_day(day))
+  }
+
   if count == 0 { return end }
   last_day = time.DayNumber.of(end - 1) else return end
   latest = time.Date.from_day_number(last_day).with_day(1)
   earliest = latest.plus_months(1 - Int(count)) else time.Date { year: 0, month: 1, day: 1 }
+  proof time.date_round_trip_from_day(last_day)
+  proof time.epoch_day_is_monotonic(time.date_of_epoch_day(last_day), earliest)
+  prove every day: time.DayNumber {
+    (time.epoch_day(earliest) <= day)
+      == (calendar.months_between(earliest, time.date_of_epoch_day(day)) >= 0)
+  } by {
+    time.date_round_trip_from_day(day)
+    time.epoch_day_is_monotonic(time.date_of_epoch_day(day), earliest)
+  }
+
+  prove every day: time.DayNumber {
+    if day <= last_day {
+      calendar.months_between(time.date_of_epoch_day(day), latest) >= 0
+    }
+  } by {
+    time.date_round_trip_from_day(day)
+    time.epoch_day_is_monotonic(time.date_of_epoch_day(last_day), time.date_of_epoch_day(day))
+  }
+
   earliest.day_number()
 }
 
