@@ -97,7 +97,7 @@ fn verdict_for(mail: Mail, wins: Wins, schedule: Schedule) -> Verdict {
 
   // A month can begin in the middle of a week. Its earliest message has to get through the weekly
   // tier, or it would be gone by the night when the monthly tier needs it.
-  stands_for_month = wins.month and schedule.keeps_months()
+  stands_for_month = wins.month and schedule.keeps_months
   match schedule.tier_of(received_at) {
     :recent => :keep
     :daily => if wins.day { :keep } else { :drop(:daily) }
@@ -116,9 +116,7 @@ spec fn is_right(verdict: Verdict, mails: [Mail], index: Int, schedule: Schedule
     or tier == :recent
     or (tier == :daily and is_earliest(mails, index, :day))
     or (tier == :weekly and is_earliest(mails, index, :week))
-    or (tier is :weekly | :monthly
-      and schedule.keeps_months()
-      and is_earliest(mails, index, :month))
+    or (tier is :weekly | :monthly and schedule.keeps_months and is_earliest(mails, index, :month))
 
   match verdict {
     :keep => is_wanted
@@ -141,7 +139,7 @@ pub fn judge(mails: [Mail], schedule: Schedule) -> List<Verdict> {
 
   // A month's earliest message isn't lost on its way through the newer tiers.
   claim every index in 0..mails.size {
-    if schedule.keeps_months() and is_earliest(mails, index, :month) {
+    if schedule.keeps_months and is_earliest(mails, index, :month) {
       result[index] is :keep | :drop(:expired)
     }
   }

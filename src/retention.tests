@@ -28,6 +28,7 @@ test "a tie goes to the first in the file" {
 test "a week that spans two months keeps the new month's earliest message too" {
   times = ["2026-11-30 09:00:00", "2026-12-02 09:00:00", "2026-12-03 09:00:00"]
   expect judge_times(times, Policy { ..usual, weeks: 9 }) == [:keep, :keep, :drop(:weekly)]
+  expect judge_times(times, Policy { ..usual, weeks: 1_000_000 }) == [:keep, :keep, :drop(:weekly)]
   expect judge_times(times, Policy { ..usual, weeks: 9, months: 0 })
     == [:keep, :drop(:weekly), :drop(:weekly)]
 }

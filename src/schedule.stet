@@ -10,8 +10,15 @@ pub type Tier = recent | daily | weekly | monthly | expired
 
 // The first day of each tier, in days since 1970. An empty tier has that of the newer one beside
 // it.
-pub data Schedule { recent_from: Int, daily_from: Int, weekly_from: Int, monthly_from: Int }
+pub data Schedule {
+  recent_from: Int,
+  daily_from: Int,
+  weekly_from: Int,
+  monthly_from: Int,
+  keeps_months: Bool,  // Whether any were asked for, even if the calendar ends before them.
+}
   where monthly_from <= weekly_from <= daily_from <= recent_from
+    and (keeps_months or monthly_from == weekly_from)
 
 pub type Period = day | week | month
 
@@ -91,12 +98,13 @@ pub fn Schedule.new(policy: Policy, now: Moment) -> Schedule {
   // The window has the whole of today, and then that many whole days.
   claim result.recent_from == day_of(now) - policy.recent_days
   claim result.daily_from == result.recent_from - policy.days
+  claim result.keeps_months == (policy.months > 0)
 
   recent_from = day_of(now) - policy.recent_days
   daily_from = recent_from - policy.days
   weekly_from = weeks_before(daily_from, policy.weeks)
   monthly_from = months_before(weekly_from, policy.months)
-  Schedule { recent_from, daily_from, weekly_from, monthly_from }
+  Schedule { recent_from, daily_from, weekly_from, monthly_from, keeps_months: policy.months > 0 }
 }
 
 pub fn Schedule.tier_of(self, moment: Moment) -> Tier {
@@ -107,8 +115,6 @@ pub fn Schedule.tier_of(self, moment: Moment) -> Tier {
   if day >= @monthly_from { return :monthly }
   :expired
 }
-
-pub fn Schedule.keeps_months(self) -> Bool { @monthly_from < @weekly_from }
 
 // Mail that's no older than the recent window is inside it, at any time of day, and so is mail
 // that's dated in the future.

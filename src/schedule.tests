@@ -20,7 +20,7 @@ test "with nothing to keep, only today is left" {
   schedule = Schedule(Policy { recent_days: 0, days: 0, weeks: 0, months: 0 }, at(thursday))
   expect schedule.tier_of(at("2027-01-07 00:00:00")) == :recent
   expect schedule.tier_of(at("2027-01-06 23:59:59")) == :expired
-  expect not schedule.keeps_months()
+  expect not schedule.keeps_months
 }
 
 test "a huge count keeps its tier for good" {
