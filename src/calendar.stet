@@ -75,3 +75,23 @@ pub proof fn tiers_follow_the_calendar(policy: Policy, now: Moment, moment: Mome
   day_is_date(now)
   day_is_date(moment)
 }
+
+// A tier never begins partway through one of its own days, weeks or months.
+pub proof fn period_starts_in_tier(
+  policy: Policy,
+  now: Moment,
+  period: Period,
+  first: Moment,
+  moment: Moment,
+) {
+  require is_in_range(now), is_in_range(first), is_in_range(moment), first <= moment
+  require shares(period, time.date_of(first), time.date_of(moment))
+  require (Schedule.new(policy, now).tier_of(moment), period) is (:daily, :day)
+    | (:weekly, :week)
+    | (:monthly, :month)
+  claim Schedule.new(policy, now).tier_of(first) == Schedule.new(policy, now).tier_of(moment)
+
+  day_is_date(now)
+  day_is_date(first)
+  day_is_date(moment)
+}

@@ -23,7 +23,7 @@ spec fn is_in(mails: [Mail], index: Int, period: Period, number: Int) -> Bool {
 }
 
 // Whether message `a` is `b`, was received before it, or ties with it and comes first in the file.
-spec fn is_no_later(mails: [Mail], a: Int, b: Int) -> Bool {
+pub spec fn is_no_later(mails: [Mail], a: Int, b: Int) -> Bool {
   0 <= a < mails.size
     and 0 <= b < mails.size
     and mails[a].received_at is some(first)
@@ -32,7 +32,7 @@ spec fn is_no_later(mails: [Mail], a: Int, b: Int) -> Bool {
 }
 
 // Whether no other message of its day, week or month comes before the one at `index`.
-spec fn is_earliest(mails: [Mail], index: Int, period: Period) -> Bool {
+pub spec fn is_earliest(mails: [Mail], index: Int, period: Period) -> Bool {
   0 <= index < mails.size
     and mails[index].received_at is some(moment)
     and every other in 0..mails.size {

@@ -123,3 +123,20 @@ pub proof fn window_is_never_short(policy: Policy, now: Moment, received_at: Mom
     Schedule.new(policy, now).tier_of(received_at) == :recent
   }
 }
+
+// Mail never moves back to a newer tier as the nights pass.
+pub proof fn tiers_only_move_forward(policy: Policy, earlier: Moment, later: Moment) {
+  require calendar.is_in_range(earlier), calendar.is_in_range(later), earlier <= later
+
+  spec a = Schedule.new(policy, earlier)
+  spec b = Schedule.new(policy, later)
+  claim a.recent_from <= b.recent_from and a.daily_from <= b.daily_from
+  claim a.weekly_from <= b.weekly_from and a.monthly_from <= b.monthly_from
+
+  time.date_round_trip_from_day(a.weekly_from - 1)
+  time.date_round_trip_from_day(b.weekly_from - 1)
+  time.epoch_day_is_monotonic(
+    time.date_of_epoch_day(b.weekly_from - 1),
+    time.date_of_epoch_day(a.weekly_from - 1),
+  )
+}

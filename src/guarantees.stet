@@ -1,0 +1,107 @@
+// Proves rules 2 and 3 of NOTES.md from the user's side: by the options, the dates and the
+// verdicts.
+import time { date_of }
+import ./calendar { is_in_range }
+import ./retention { Mail, is_earliest, is_no_later, judge }
+import ./schedule { Period, Policy, Schedule, Tier }
+
+spec fn has_dates_in_range(mails: [Mail]) -> Bool {
+  every mail in mails {
+    if mail.received_at is some(moment) { is_in_range(moment) }
+  }
+}
+
+// Whether the message at `index` was received in the same day, week or month as `moment`.
+spec fn is_from(mails: [Mail], index: Int, period: Period, moment: Moment) -> Bool {
+  0 <= index < mails.size
+    and mails[index].received_at is some(received_at)
+    and calendar.shares(period, date_of(received_at), date_of(moment))
+}
+
+spec fn keeps_one_per(tier: Tier, period: Period) -> Bool {
+  (tier, period) is (:daily, :day) | (:weekly, :week) | (:monthly, :month)
+}
+
+// If mail arrived at a moment in a tier, then the earliest message of that day, week or month is
+// kept, even if the tier has only part of the week or month.
+pub proof fn no_period_loses_its_earliest(
+  mails: [Mail],
+  policy: Policy,
+  now: Moment,
+  moment: Moment,
+  period: Period,
+  earliest: Int,
+) {
+  require is_in_range(now), is_in_range(moment), has_dates_in_range(mails)
+  require keeps_one_per(calendar.tier(policy, date_of(now), date_of(moment)), period)
+  require is_from(mails, earliest, period, moment)
+  require mails[earliest].received_at is some(first) and first <= moment
+  require every other in 0..mails.size {
+    if is_from(mails, other, period, moment) { is_no_later(mails, earliest, other) }
+  }
+
+  claim judge(mails, Schedule.new(policy, now))[earliest] == :keep
+
+  first = mails[earliest].received_at else return
+  calendar.tiers_follow_the_calendar(policy, now, moment)
+  calendar.numbers_follow_the_calendar(period, first, moment)
+  calendar.period_starts_in_tier(policy, now, period, first, moment)
+  prove every other in 0..mails.size {
+    if mails[other].received_at is some(rival)
+        and period.number_of(rival) == period.number_of(first) {
+      is_from(mails, other, period, moment)
+    }
+  } by {
+    if mails[other].received_at is some(rival) {
+      calendar.numbers_follow_the_calendar(period, rival, moment)
+    }
+  }
+
+  prove is_earliest(mails, earliest, period)
+}
+
+// Whether `part` is some of `mails`, in the same order. `places` says where each of them is.
+spec fn is_part_of(part: [Mail], mails: [Mail], places: [Int]) -> Bool {
+  places.size == part.size
+    and (every index in 0..part.size {
+      0 <= places[index] < mails.size and part[index] == mails[places[index]]
+    })
+    and every a in 0..part.size {
+      every b in 0..a { places[b] < places[a] }
+    }
+}
+
+// If pruning all the mail on the last night would keep a message, so does every run up to then,
+// whatever earlier runs have dropped and whatever has yet to arrive.
+pub proof fn nightly_runs_cost_nothing(
+  mails: [Mail],
+  part: [Mail],
+  places: [Int],
+  policy: Policy,
+  night: Moment,
+  last_night: Moment,
+  index: Int,
+) {
+  require is_in_range(night), is_in_range(last_night), night <= last_night
+  require is_part_of(part, mails, places), 0 <= index < part.size
+
+  claim if judge(mails, Schedule.new(policy, last_night))[places[index]] == :keep {
+    judge(part, Schedule.new(policy, night))[index] == :keep
+  }
+
+  schedule.tiers_only_move_forward(policy, night, last_night)
+  stays_earliest(mails, part, places, index, :day)
+  stays_earliest(mails, part, places, index, :week)
+  stays_earliest(mails, part, places, index, :month)
+  wins_its_day(part, index, :week)
+  wins_its_day(part, index, :month)
+}
+
+proof fn stays_earliest(mails: [Mail], part: [Mail], places: [Int], index: Int, period: Period) {
+  require is_part_of(part, mails, places), 0 <= index < part.size
+  claim if is_earliest(mails, places[index], period) { is_earliest(part, index, period) }
+}
+
+proof fn wins_its_day(mails: [Mail], index: Int, period: Period) {
+  claim if is_earliest(mails, index, period) { is_earliest(mails, index, :day) }
+}
