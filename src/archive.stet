@@ -3,21 +3,33 @@ import file_changes
 import io
 import system { Disk }
 import ./message { Summary }
-import ./retention { Verdict }
+import ./retention { Verdict, kept_indexes }
 
 // A message, and its place in the file. That runs from its From line up to the next one.
 pub data Entry { start: Size, end: Size, summary: Summary }
 
 // `as_read` describes the file from before `entries` were read.
 pub type Archive { path: Path, file: io.File, as_read: io.Stat, pub readonly entries: List<Entry> }
+  claim leaves_no_gap(@entries)
+
+// Whether the first entry starts the file, and each of the others starts where the last one ends.
+spec fn leaves_no_gap(entries: [Entry]) -> Bool {
+  every index, entry in entries {
+    entry.start == if index == 0 { 0 } else { entries[index - 1].end }
+  }
+}
 
 // Another program has changed the archive, or is about to, so a swap could lose mail.
 pub data InUse {}
 
 // Only one message is in memory at a time.
 fn read_entries(file: io.File) -> List<Entry> {
+  claim if succeeds { leaves_no_gap(result) }
+
   var reader = message.new_reader(), at: Size = 0, start: Size = 0, entries = List<Entry>()
   while reader.next(() => file.next_at(edit at)) is some(next) {
+    invariant leaves_no_gap(entries) and start == (entries.last()?.end else 0)
+
     end = reader.offset()
     entries.push(Entry { start, end, summary: message.summarize(next, is_first: start == 0) })
     start = end
@@ -39,9 +51,51 @@ pub fn Archive.read(path: Path) -> Archive {
 // Copies a message just as it's stored. `mbox.write` wouldn't do, since it rewrites the From line,
 // changes the quoting and leaves out Content-Length.
 fn Archive.copy_entry(self, entry: Entry, edit out: file_changes.Writer) {
+  claim before file_changes.Writer.add(_, bytes) {
+    last io.File.read_exact(file, at, size) returned some(stored)
+      and file.name == @file.name
+      and at == entry.start
+      and at + size == entry.end
+      and bytes == stored
+  }
+
+  claim if succeeds {
+    file_changes.Writer.add.calls.size == 1 and file_changes.Writer.add never failed
+  }
+
   size = entry.end - entry.start
   bytes = @file.read_exact(entry.start, size) else fail InUse {}
   out.add(bytes)
+}
+
+fn Archive.copy_kept(self, verdicts: [Verdict], edit out: file_changes.Writer) {
+  require verdicts.size == @entries.size
+
+  // The copy gets each kept message in turn, and nothing else.
+  claim before Archive.copy_entry(_, entry, _) {
+    kept_indexes(verdicts).get(Archive.copy_entry.calls.size) is some(index)
+      and entry == @entries[index]
+  }
+
+  claim if succeeds {
+    Archive.copy_entry.calls.size == kept_indexes(verdicts).size and Archive.copy_entry never failed
+  }
+
+  claim never uses files except [Archive.copy_entry]
+
+  for index, entry in @entries {
+    invariant Archive.copy_entry.calls.size
+      == range_list(0, index).count(at => verdicts.get(at) == :keep)
+    invariant Archive.copy_entry never failed
+
+    proof range_list_join(0, index, verdicts.size)
+    proof filter_join(
+      range_list(0, index),
+      range_list(index, verdicts.size),
+      at => verdicts.get(at) == :keep,
+    )
+    if verdicts[index] is :keep { @copy_entry(entry, edit out) }
+  }
 }
 
 // Takes the fcntl lock that mail programs use, and fails unless the archive is still as it was
@@ -50,6 +104,12 @@ fn Archive.copy_entry(self, entry: Entry, edit out: file_changes.Writer) {
 // It's only taken for the swap. A delivery that waited for it during a long copy would go on to
 // write to the old file.
 fn Archive.lock_if_unchanged(self) -> io.File {
+  // The last look comes under the lock, so nothing that honors it can slip in before the swap.
+  claim before io.stat(_) { Disk.lock(_, _, _, :exclusive) returned :done }
+  claim if succeeds {
+    last io.stat(path) returned now and path == @path and now == @as_read
+  }
+
   // This can't be asked of a link.
   if io.is_open_for_writing(system.any_path(io.real_path(@path))) == true { fail InUse {} }
 
@@ -69,6 +129,33 @@ fn Archive.lock_if_unchanged(self) -> io.File {
 pub fn Archive.replace(self, verdicts: [Verdict]) {
   require verdicts.size == @entries.size
 
+  // The swap comes only after the one copy is complete and synced, and the archive has passed its
+  // last look.
+  claim before Archive.copy_kept(archive, given, _) {
+    archive.entries == @entries
+      and archive.file.name == @file.name
+      and given == verdicts
+      and Archive.copy_kept never called
+  }
+
+  claim never uses files except [
+    files.read,
+    io.sync_parent,
+    file_changes.save_by_writer,
+    file_changes.Writer.sync,
+    Archive.copy_kept,
+    Archive.lock_if_unchanged,
+  ]
+  claim before file_changes.Writer.sync(_) { Archive.copy_kept returned _ }
+  claim before Archive.lock_if_unchanged(_) { file_changes.Writer.sync returned _ }
+  claim before Disk.publish(_, _, _) { Archive.lock_if_unchanged returned _ }
+
+  // If anything is dropped, success means that the archive was replaced.
+  claim before file_changes.save_by_writer(path, _, _) { path == @path }
+  claim if succeeds and verdicts.any(verdict => verdict is :drop(_)) {
+    file_changes.save_by_writer returned _
+  }
+
   if verdicts.all(verdict => verdict is :keep) {
     io.sync_parent(@path)  // An earlier run may have been killed before its swap was durable.
     return
@@ -76,9 +163,7 @@ pub fn Archive.replace(self, verdicts: [Verdict]) {
 
   var lock: io.File? = none  // It's out here so that it lasts until after the swap.
   file_changes.save_by_writer(@path, out => {
-    for index, entry in @entries {
-      if verdicts[index] is :keep { @copy_entry(entry, edit out) }
-    }
+    @copy_kept(verdicts, edit out)
 
     // The save would sync anyway, but that's slow, and has to come before the last look.
     out.sync()

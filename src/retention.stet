@@ -15,6 +15,11 @@ pub table Rule | text: Str {
 
 pub type Verdict = keep | drop(Rule)
 
+// The positions of the messages that are kept, in the file's order.
+pub spec fn kept_indexes(verdicts: [Verdict]) -> [Int] {
+  range_list(0, verdicts.size).filter(index => verdicts.get(index) == :keep)
+}
+
 // Whether the message at `index` was received in the period with this number.
 spec fn is_in(mails: [Mail], index: Int, period: Period, number: Int) -> Bool {
   0 <= index < mails.size
@@ -108,7 +113,7 @@ fn verdict_for(mail: Mail, wins: Wins, schedule: Schedule) -> Verdict {
 }
 
 // Whether `verdict` is what the rules say of the message at `index`.
-spec fn is_right(verdict: Verdict, mails: [Mail], index: Int, schedule: Schedule) -> Bool {
+pub spec fn is_right(verdict: Verdict, mails: [Mail], index: Int, schedule: Schedule) -> Bool {
   mail = mails.get(index) else return false
   moment = mail.received_at else return verdict is :keep
   tier = schedule.tier_of(moment)
