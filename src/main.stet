@@ -28,13 +28,46 @@ fn prune(path: Path, policy: Policy, is_dry_run: Bool) {
   claim if is_dry_run { Archive.replace never called }
   claim never uses files except [files.read, Archive.replace]
 
+  // Either kind of run judges the archive that it was given, once, by the policy and the clock.
+  claim before retention.judge(mails, schedule) {
+    retention.judge never called
+      and (any Archive.read(from) returned archive {
+        from == path and mails == archive.entries.map(entry => entry.summary.mail)
+      })
+      and (last Clock.now returned now and schedule == Schedule.new(policy, now))
+  }
+
+  // A real run acts on those verdicts, and a dry run prints them.
+  claim before Archive.replace(archive, verdicts) {
+    (every Archive.read(_) returned as_read { identical(archive, as_read) })
+      and (last retention.judge(_, _) returned judged and verdicts == judged)
+  }
+
+  claim before report.print(lines) {
+    report.print never called
+      and last retention.judge(_, _) returned verdicts
+      and report.lists_dropped(lines, verdicts)
+  }
+
+  // The user is warned about the whole archive.
+  claim if succeeds {
+    any report.warn(entries) returned _ {
+      every Archive.read(_) returned archive { entries == archive.entries }
+    }
+  }
+
+  claim never uses Stdout except [report.print]
+  claim if succeeds {
+    if is_dry_run { report.print returned _ } else { Archive.replace returned _ }
+  }
+
   archive = Archive.read(path)
   mails = archive.entries.map(entry => entry.summary.mail)
   verdicts = retention.judge(mails, Schedule(policy, Clock.now()))
 
-  for line in report.warnings(archive.entries) { io.print_error(line) }
+  report.warn(archive.entries)
   if is_dry_run {
-    io.with_stdout(add => for line in report.dropped(archive.entries, verdicts) { add("{line}\n") })
+    report.print(report.dropped(archive.entries, verdicts))
   } else {
     archive.replace(verdicts)
   }
@@ -43,6 +76,21 @@ fn prune(path: Path, policy: Policy, is_dry_run: Bool) {
 }
 
 fn main() -> u8 {
+  // Each option reaches the run as it was given, and only a run that finished exits with 0.
+  claim before prune(path, policy, is_dry_run) {
+    prune never called and any cli.read<Options>(_, _, _, _, _) returned options {
+      path == options.archive.path()
+        and is_dry_run == options.dry_run
+        and policy.recent_days == options.recent
+        and policy.days == options.days
+        and policy.weeks == options.weeks
+        and policy.months == options.months
+    }
+  }
+
+  claim if result == 0 { prune never failed }
+  claim never uses files except [prune]
+
   options = cli.read<Options>("prune-mail") catch e { return cli.report(e) }
   prune(options.archive.path(), options.policy(), options.dry_run) catch e {
     return match e {

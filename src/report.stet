@@ -1,11 +1,20 @@
 // Words what a run tells its user.
+import io
 import printf
 import time
 import ./archive { Entry }
 import ./retention { Verdict }
 
+// Whether a line begins with this message's number and this reason.
+spec fn is_about(line: Str, index: Int, reason: Str) -> Bool {
+  opaque
+  (signed_decimal(index + 1) + ['\t'] + reason.bytes + ['\t']).is_prefix_of(line.bytes)
+}
+
 // Returns a line of tab-separated columns. Messages are numbered from 1, as mail readers do.
 fn line_for(index: Size, entry: Entry, reason: Str) -> Text {
+  claim is_about(result, index, reason)
+
   summary = entry.summary
   received_at = summary.mail.received_at.map(moment => "{time.Timestamp.of(moment)}") else "-"
   sender = printf.replace_control_chars(summary.sender)
@@ -13,28 +22,56 @@ fn line_for(index: Size, entry: Entry, reason: Str) -> Text {
   "{index + 1}\t{reason}\t{received_at}\t{sender}\t{subject}"
 }
 
+// Whether `lines` has one for each dropped message, in order and with its rule, and no other.
+pub spec fn lists_dropped(lines: [Text], verdicts: [Verdict]) -> Bool {
+  lines.size == count_dropped(verdicts) and every index, verdict in verdicts {
+    if verdict is :drop(rule) {
+      lines.get(count_dropped(verdicts[..index])) is some(line) and is_about(line, index, rule.text)
+    }
+  }
+}
+
+spec fn count_dropped(verdicts: [Verdict]) -> Int { verdicts.count(verdict => verdict is :drop(_)) }
+
 // Returns a line for each message that's dropped, with the rule that drops it.
 pub fn dropped(entries: [Entry], verdicts: [Verdict]) -> List<Text> {
   require entries.size == verdicts.size
+  claim lists_dropped(result, verdicts)
 
   var lines = List<Text>()
   for index, verdict in verdicts {
+    invariant lists_dropped(lines, verdicts[..index])
+
     if verdict is :drop(rule) { lines.push(line_for(index, entries[index], rule.text)) }
   }
 
   lines
 }
 
-// Returns a line for each message that's kept because the schedule can't judge it.
-pub fn warnings(entries: [Entry]) -> List<Text> {
-  var lines = List<Text>()
+pub fn print(lines: [Text]) fails io.Error {
+  claim if succeeds { io.printed() == lines.flat_map(line => "{line}\n".bytes) }
+
+  io.with_stdout(add => for line in lines { add("{line}\n") })
+}
+
+// Whether the user has been told why this message is kept, if it's in doubt.
+spec fn is_reported(entry: Entry, index: Int) -> Bool {
+  if entry.summary.doubt is some(doubt) {
+    any io.print_error(line) returned _ { is_about(line, index, "kept: {doubt.text}") }
+  }
+}
+
+// Prints a line for each message that's kept because the schedule can't judge it.
+pub fn warn(entries: [Entry]) {
+  claim every index, entry in entries { is_reported(entry, index) }
+
   for index, entry in entries {
+    invariant every seen in 0..index { is_reported(entries[seen], seen) }
+
     if entry.summary.doubt is some(doubt) {
-      lines.push(line_for(index, entry, "kept: {doubt.text}"))
+      io.print_error(line_for(index, entry, "kept: {doubt.text}"))
     }
   }
-
-  lines
 }
 
 pub fn totals(verdicts: [Verdict], is_dry_run: Bool) -> Text {
