@@ -1,15 +1,24 @@
 // Reads the archive file, and replaces it with a pruned copy.
 import file_changes
+import file_details
 import io
-import system { Disk }
+import system { Disk, FileTime }
+import tasks
 import ./message { Summary }
 import ./retention { Verdict, kept_indexes }
 
 // A message, and its place in the file. That runs from its From line up to the next one.
 pub data Entry { start: Size, end: Size, summary: Summary }
 
-// `as_read` describes the file from before `entries` were read.
-pub type Archive { path: Path, file: io.File, as_read: io.Stat, pub readonly entries: List<Entry> }
+// `as_read` and `changed_at` describe the file from before `entries` were read. A program can put
+// the modification time back after an edit, but not `changed_at`, which is the ctime.
+pub type Archive {
+  path: Path,
+  file: io.File,
+  as_read: io.Stat,
+  changed_at: FileTime,
+  pub readonly entries: List<Entry>,
+}
   claim leaves_no_gap(@entries)
 
 // Whether the first entry starts the file, and each of the others starts where the last one ends.
@@ -38,14 +47,26 @@ fn read_entries(file: io.File) -> List<Entry> {
   entries
 }
 
+// Waits for the disk's clock to tick. An edit that keeps the file's size, as setting a flag may,
+// leaves no trace if it comes in the same tick as the one before it.
+fn wait_for_tick(changed_at: FileTime) {
+  has_coarse_clock = changed_at.subsecond_nanos == 0  // FAT's ticks every two seconds.
+  _ = tasks.sleep(if has_coarse_clock { 2s } else { 20ms })
+}
+
 pub fn Archive.read(path: Path) -> Archive {
+  claim if succeeds { result.path == path }
+
   file = io.open(path)
   as_read = file.stat()
+  changed_at = file_details.metadata_of(file).changed
+  wait_for_tick(changed_at)
+
   entries = file.fail_if_changed(() => read_entries(file)) catch io.Error { reason: :changed, .. } {
     fail InUse {}
   }
 
-  Archive { path, file, as_read, entries }
+  Archive { path, file, as_read, changed_at, entries }
 }
 
 // Copies a message just as it's stored. `mbox.write` wouldn't do, since it rewrites the From line,
@@ -110,6 +131,10 @@ fn Archive.lock_if_unchanged(self) -> io.File {
     last io.stat(path) returned now and path == @path and now == @as_read
   }
 
+  claim if succeeds {
+    last file_details.metadata_of<io.File>(_) returned now and now.changed == @changed_at
+  }
+
   // This can't be asked of a link.
   if io.is_open_for_writing(system.any_path(io.real_path(@path))) == true { fail InUse {} }
 
@@ -121,6 +146,7 @@ fn Archive.lock_if_unchanged(self) -> io.File {
   }
 
   if io.stat(@path) != @as_read { fail InUse {} }
+  if file_details.metadata_of(@file).changed != @changed_at { fail InUse {} }
   locked
 }
 

@@ -55,6 +55,18 @@ test "a change since the archive was read stops the swap, even if the size is th
   expect Fs.files.keys() == ["mail"] and Fs.files["mail"] == edited
 }
 
+test "so does one whose modification time was put back" {
+  archive = Archive.read("mail")
+  Fs.time += 1_000_000_000
+  io.open_to_write("mail").write_at(5, "A")
+  file_details.set_times("mail", archive.as_read.modified, archive.as_read.modified)
+  expect io.stat("mail") == archive.as_read
+  edited = io.read("mail")
+
+  expect archive.replace(verdicts) fails InUse {}
+  expect Fs.files.keys() == ["mail"] and Fs.files["mail"] == edited
+}
+
 test "a program that has the archive locked, or open for writing, stops the swap" {
   is_writer = each(true, false)
   other = if is_writer { io.open_to_write("mail") } else { io.open("mail") }

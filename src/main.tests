@@ -182,6 +182,65 @@ test "kept messages keep their order and their bytes" (pieces: List<Piece>) with
   })
 }
 
+// The reader doesn't take the last three for the start of a message.
+table Opening | line: Str {
+  old_date    | "From ann@example.com Fri May  1 08:00:00 2020"
+  recent_date | "From ann@example.com Wed Jan  6 08:00:00 2027"
+  no_date     | "From ann@example.com"
+  placeholder | "From ann@example.com Thu Jan  1 00:00:00 1970"
+  bare_name   | "From root"
+  no_time     | "From ann@example.com Wed Jan  6 2027"
+  after_tear  | "unfinishedFrom ann@example.com Wed Jan  6 08:00:00 2027"
+}
+
+table HeaderLine | text: Str                         | is_flag: Bool {
+  broken         | "broken"                          | false
+  quoted_from    | ">From root"                      | false
+  tight          | "To:u"                            | false
+  answered       | "X-Status: A"                     | false
+  read           | "X-Mozilla-Status: 0001"          | false
+  inbox          | "X-Gmail-Labels: Inbox"           | false
+  flagged        | "X-Status:F"                      | true
+  marked         | "x-mozilla-status : 0005"         | true
+  starred        | "X-Gmail-Labels: Sent,\n Starred" | true
+}
+
+type HeaderLines = List<HeaderLine> where it.size <= 3
+data Letter { opening: Opening, header: HeaderLines, has_cr_lf: Bool }
+
+fn Letter.text(self, number: Int) -> Text {
+  header = @header.map(line => "{line.text}\n").join("")
+  text = "{@opening.line}\n{header}Subject:<{number}>\n\nHello.\n\n"
+  if @has_cr_lf { text.replace("\n", "\r\n") } else { text }
+}
+
+fn Letter.is_hidden(self) -> Bool { @opening is :bare_name | :no_time | :after_tear }
+
+test "however its neighbors are written, only old unflagged mail is listed and dropped" (
+  rest: List<Letter>,
+) with scenarios {
+  var letters: List<Letter> = [Letter { opening: :old_date, header: [], has_cr_lf: false }]
+  letters.extend(rest)
+
+  var contents = "", kept = "", dropped = List<Text>()
+  for number, letter in letters {
+    hides_next = letters.get(number + 1) is some(next) and next.is_hidden()
+    contents.add(letter.text(number))
+    if letter.opening != :old_date or letter.header.any(line => line.is_flag) or hides_next {
+      kept.add(letter.text(number))
+    } else {
+      dropped.push("<{number}>")
+    }
+  }
+
+  with_archive(contents, () => {
+    listing = run_command("mail {tiers} --dry-run").stdout
+    expect listing.lines().map(line => copy line.cut_last('\t').1 else "") == dropped
+    expect run_command("mail {tiers}").exit_code == 0
+    expect read_file("mail") == kept
+  })
+}
+
 test "whatever fails, the archive is the old one or the pruned one" with scenarios {
   with_archive(sample().join(""), () => check_all_or_nothing("mail {tiers}"))
 }
@@ -229,6 +288,39 @@ test "mail that's delivered at any point of a run isn't lost" with scenarios {
       expect read_file("mail") == sample().join("") + arrival
     } else {
       expect result.exit_code == 0 and read_file("mail") == pruned_sample() + arrival
+    }
+  })
+}
+
+// Stars a message in place, as Thunderbird does, which leaves the file's size as it was. Returns
+// false if the archive is locked or no longer has the message.
+fn star_under_lock() -> Bool {
+  file = io.open_to_write("mail", create: false)
+  if Disk.lock(file.handle, 0, 1 << 61, :exclusive) is :failed(:busy) { return false }
+  offset = io.read("mail").find_bytes("X-Mozilla-Status: 0001") else return false
+  file.write_at(offset, "X-Mozilla-Status: 0005")
+  true
+}
+
+test "mail that's flagged at any point of a run isn't lost" with scenarios {
+  unstarred = stored("2020-05-01 07:00:00", "Wanted", "X-Mozilla-Status: 0001\n")
+  starred = unstarred.replace("0001", "0005")
+  with_archive(unstarred + sample().join(""), () => {
+    operation = each(1..=40)
+    (result, was_starred) = sim.pause_at_file_operation(
+      operation,
+      1m,
+      () => run_command("mail {tiers}"),
+      _ => scenarios.main_host().run_function(() => star_under_lock() catch e { panic("{e}") }),
+    )
+
+    if operation == 40 { expect was_starred is none }  // So no operation was left out.
+    if was_starred != true {
+      expect result.exit_code == 0 and read_file("mail") == pruned_sample()
+    } else if result.exit_code == 3 {
+      expect read_file("mail") == starred + sample().join("")
+    } else {
+      expect result.exit_code == 0 and read_file("mail") == starred + pruned_sample()
     }
   })
 }
