@@ -107,7 +107,6 @@ fn Archive.copy_kept(self, verdicts: [Verdict], edit out: file_changes.Writer) {
   for index, entry in @entries {
     invariant Archive.copy_entry.calls.size
       == range_list(0, index).count(at => verdicts.get(at) == :keep)
-    invariant Archive.copy_entry never failed
 
     proof range_list_join(0, index, verdicts.size)
     proof filter_join(

@@ -82,10 +82,6 @@ pub fn may_hide_another(bytes: [u8]) -> Bool {
 
     end = line_end(bytes, start)
     line = bytes[start..end]
-    prove every colon: Int {
-      if starts_field(bytes, start, colon) { looks_like_field(line) }
-    }
-
     if follows_from_line and looks_like_field(line) { return true }
     if starts_with_empty_line(bytes[start..]) { follows_from_line = false }
     if line.starts_with("From ") or ends_with_from_line(line) { follows_from_line = true }

@@ -62,8 +62,6 @@ proof fn day_is_date(moment: Moment) {
   require is_in_range(moment)
   claim day_of(moment) == time.epoch_day(time.date_of(moment))
   claim time.date_of(moment) == time.date_of_epoch_day(day_of(moment))
-
-  time.date_round_trip_from_day(day_of(moment))
 }
 
 // Each tier has just the days, weeks or months that were asked for.

@@ -89,12 +89,22 @@ pub proof fn nightly_runs_cost_nothing(
     judge(part, Schedule.new(policy, night))[index] == :keep
   }
 
+  // On the earlier night, the message was in the same tier or a newer one.
   schedule.tiers_only_move_forward(policy, night, last_night)
-  stays_earliest(mails, part, places, index, :day)
-  stays_earliest(mails, part, places, index, :week)
-  stays_earliest(mails, part, places, index, :month)
-  wins_its_day(part, index, :week)
-  wins_its_day(part, index, :month)
+
+  // With fewer rivals, it still won each period that it wins on the last night.
+  prove every period: Period {
+    if is_earliest(mails, places[index], period) { is_earliest(part, index, period) }
+  } by {
+    stays_earliest(mails, part, places, index, period)
+  }
+
+  // And the earliest of a week or a month gets through the daily tier.
+  prove every period: Period {
+    if is_earliest(part, index, period) { is_earliest(part, index, :day) }
+  } by {
+    wins_its_day(part, index, period)
+  }
 }
 
 proof fn stays_earliest(mails: [Mail], part: [Mail], places: [Int], index: Int, period: Period) {

@@ -108,7 +108,6 @@ pub fn fields(bytes: [u8]) -> List<[u8]> {
   while start < bytes.size and not starts_with_empty_line(bytes[start..]) {
     invariant start == 0 or ends_field(bytes, start - 1)
     invariant every at in 0..start { not starts_empty_line(bytes, at) }
-    invariant every field in found { is_field_of(bytes, field) }
     invariant every from in 0..start {
       every to: Int {
         if is_field_at(bytes, from, to) { found.has(bytes[from..to]) }
@@ -116,7 +115,6 @@ pub fn fields(bytes: [u8]) -> List<[u8]> {
     }
 
     end = field_end(bytes, start)
-    prove is_field_at(bytes, start, end)
     found.push(bytes[start..end])
     start = end + 1
   }

@@ -40,8 +40,6 @@ pub fn dropped(entries: [Entry], verdicts: [Verdict]) -> List<Text> {
 
   var lines = List<Text>()
   for index, verdict in verdicts {
-    invariant lists_dropped(lines, verdicts[..index])
-
     if verdict is :drop(rule) { lines.push(line_for(index, entries[index], rule.text)) }
   }
 
@@ -66,8 +64,6 @@ pub fn warn(entries: [Entry]) {
   claim every index, entry in entries { is_reported(entry, index) }
 
   for index, entry in entries {
-    invariant every seen in 0..index { is_reported(entries[seen], seen) }
-
     if entry.summary.doubt is some(doubt) {
       io.print_error(line_for(index, entry, "kept: {doubt.text}"))
     }

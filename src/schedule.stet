@@ -58,39 +58,10 @@ fn months_before(end: Int, count: u32) -> Int {
     }
   }
 
-  prove every day: time.DayNumber {
-    if day < end {
-      calendar.months_between(time.date_of_epoch_day(day), time.date_of_epoch_day(end - 1)) >= 0
-    }
-  } by {
-    time.date_round_trip_from_day(day)
-    time.date_round_trip_from_day(end - 1)
-    time.epoch_day_is_monotonic(time.date_of_epoch_day(end - 1), time.date_of_epoch_day(day))
-  }
-
   if count == 0 { return end }
   last_day = time.DayNumber.of(end - 1) else return end
   latest = time.Date.from_day_number(last_day).with_day(1)
   earliest = latest.plus_months(1 - Int(count)) else time.Date { year: 0, month: 1, day: 1 }
-  proof time.date_round_trip_from_day(last_day)
-  proof time.epoch_day_is_monotonic(time.date_of_epoch_day(last_day), earliest)
-  prove every day: time.DayNumber {
-    (time.epoch_day(earliest) <= day)
-      == (calendar.months_between(earliest, time.date_of_epoch_day(day)) >= 0)
-  } by {
-    time.date_round_trip_from_day(day)
-    time.epoch_day_is_monotonic(time.date_of_epoch_day(day), earliest)
-  }
-
-  prove every day: time.DayNumber {
-    if day <= last_day {
-      calendar.months_between(time.date_of_epoch_day(day), latest) >= 0
-    }
-  } by {
-    time.date_round_trip_from_day(day)
-    time.epoch_day_is_monotonic(time.date_of_epoch_day(last_day), time.date_of_epoch_day(day))
-  }
-
   earliest.day_number()
 }
 
@@ -132,11 +103,4 @@ pub proof fn tiers_only_move_forward(policy: Policy, earlier: Moment, later: Mom
   spec b = Schedule.new(policy, later)
   claim a.recent_from <= b.recent_from and a.daily_from <= b.daily_from
   claim a.weekly_from <= b.weekly_from and a.monthly_from <= b.monthly_from
-
-  time.date_round_trip_from_day(a.weekly_from - 1)
-  time.date_round_trip_from_day(b.weekly_from - 1)
-  time.epoch_day_is_monotonic(
-    time.date_of_epoch_day(b.weekly_from - 1),
-    time.date_of_epoch_day(a.weekly_from - 1),
-  )
 }
