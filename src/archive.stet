@@ -84,6 +84,8 @@ fn Archive.copy_entry(self, entry: Entry, edit out: file_changes.Writer) {
     file_changes.Writer.add.calls.size == 1 and file_changes.Writer.add never failed
   }
 
+  claim never uses files except [files.read, file_changes.Writer.add]
+
   size = entry.end - entry.start
   bytes = @file.read_exact(entry.start, size) else fail InUse {}
   out.add(bytes)
