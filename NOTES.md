@@ -16,6 +16,9 @@
 - **Where does the receipt time come from?** Here it's the date on the message's From line, and never
   the Date or Received fields, which a sender can write. An archive whose From lines have no dates is
   therefore kept whole.
+- **Is a whole message that's pasted into another, From line and all, a message of its own?** Here it
+  is, unless it's quoted or inside a Content-Length, since no mail reader could tell otherwise. So it
+  doesn't share the outer message's flag.
 
 ## Rules that must always hold
 1. A message that I flagged is never dropped. Nor is a recent one, or one with no receipt time,
@@ -30,14 +33,20 @@
 
 ## Other rules
 - A message is flagged if X-Status has an F, X-Mozilla-Status has Thunderbird's star, or
-  X-Gmail-Labels has `Starred`. One that's marked as deleted is treated like any other.
+  X-Gmail-Labels has `Starred`. If a field is repeated, any of them counts. A message that's marked as
+  deleted is treated like any other.
 - A From line's date is in UTC unless it has a numeric offset. One that can't be read, as with a zone
   name such as PST, is no receipt time. Nor is a placeholder: any date before 1971, or git's.
 - The weekly and the monthly tier usually begin partway through a week or a month. That part counts
   as the first of the N.
-- A message that has an unquoted From line inside it, followed by a header, is kept and reported. It
-  may be two messages that couldn't be told apart.
+- A message that has an unquoted From line inside it, with a field anywhere in the paragraph below, is
+  kept and reported. It may be two messages that couldn't be told apart. A dated From line counts even
+  at the end of another line, as after an interrupted delivery. A web address isn't a field.
+- A message after the first that has text but no field where its header should be is kept and reported,
+  and takes no other's place. It may be the end of the message before it.
 - The first message is kept, and not reported, if it's Dovecot's or Alpine's folder data.
 - If nothing is dropped, the archive isn't rewritten. If everything is, it's left as an empty file.
 - The pruned archive keeps the original's permissions. A symbolic link to it is followed, and stays.
+- Any change to the archive during a real run stops the swap, even one to its permissions. On a disk
+  that keeps times in whole seconds, a run waits two seconds before it reads, so that a change shows.
 - A killed run may leave a hidden copy beside the archive. The next run that drops mail removes it.

@@ -2,7 +2,8 @@
 
 Trims an mbox archive without losing its history. It keeps all recent mail, then the earliest message
 of each day, then of each week, then of each month, and drops the rest. Flagged messages are always
-kept. So are messages with no receipt time, which are reported on standard error.
+kept. So are messages with no receipt time, and those whose start or end is in doubt, which are
+reported on standard error.
 
     stet build -o tmp/prune-mail
     tmp/prune-mail archive.mbox --days 60 --weeks 26 --months 120 --dry-run
@@ -37,20 +38,43 @@ A million messages (3 GB) take under 10 seconds and 250 MB. Memory also has to h
 message twice, or as much of the file as a wrong Content-Length field claims.
 
 ## What's proved
-- Given each message's receipt time and flag, one that's flagged or has no time is never dropped.
-- Mail that's no older than the recent window, or is dated in the future, is never dropped.
-- In each tier the earliest message of a day, week or month is kept, and the first in the file wins a
-  tie. If there's a monthly tier, a month's earliest isn't dropped on its way there. Any other message
-  is dropped by the rule of its tier, unless it's flagged, recent or one that can't be judged.
-- A dry run changes no file.
+The proofs begin with the messages and From-line dates that extra/mbox reads, and end with the calls
+that write and print. They rely on the standard library, and cover the years 0 to 9999.
+
+**What's never dropped**
+- A message with a flag in any field of its header, whatever else the header holds. This leaves out a
+  Gmail star that shows only once the labels are decoded.
+- A message with a line inside it that begins with "From ", and a field (`Name:`) in the paragraph
+  below that. It may hold a second message, so it's reported.
+- A message for which no receipt time was found. It's reported too. For the first message in the
+  file, which may be the folder's own data, these two reports are only tested.
+- Mail that's no older than the recent window, or is dated in the future.
+
+**The schedule**
+- By the standard library's calendar, each tier covers just the days, weeks or months that the options
+  ask for, and two messages compete only if they share that day, week or month.
+- The earliest message of each is kept, and the first in the file wins a tie. If there's a monthly
+  tier, a month's earliest isn't dropped on its way there. Any other message is dropped by the rule of
+  its tier, unless it's recent, has no time, is reported, or has a flag or Gmail labels.
+- If pruning once on the last night would keep a message, so does each earlier run with the same
+  options. That takes the message's time and flag to be the same on each night.
+
+**What a run does**
+- A real run adds the stored bytes of each kept message to the copy, once and in order, and nothing
+  else. The messages' places in the file leave no gap and don't overlap.
+- The swap comes only after that copy is complete and synced, and after a last look, under the lock,
+  has found the archive's identity, size and times unchanged.
+- A dry run changes no file. It prints a line for each message that a real run would drop at that
+  moment, in order, with its number and its rule, and no other line on standard output.
 
 ## What's only tested
-- Splitting the archive into messages, and finding their times and flags.
-- The calendar: which day, week or month a time falls in, and which of the older tiers.
-- Pruning nightly keeps the same messages as pruning once on the last night.
-- The dry run's list and the pruned copy follow those decisions, and kept messages keep their order
-  and their bytes.
-- The copy is written and synced before the swap, so a kill, a power cut or a failing disk leaves the
-  old archive or the pruned one.
-- Two runs at once, and mail that's delivered during a run. That the archive hasn't changed is checked
-  before every swap, by its identity, size and modification time.
+- Splitting the file into messages, pairing each one's time and flag with its place in the file, that
+  the last one ends with the file, and reading a From line's date.
+- Finding a star in encoded Gmail labels, and that other labels don't keep a message.
+- Telling placeholder dates and folder data, a From line that's joined to the end of another line, and
+  a message that was cut off the one before it. Also that ordinary mail isn't taken for any of these.
+- That nightly runs keep no more than one run would.
+- The time, sender and subject in a report's lines, the rules' wording, and the totals.
+- That a kill, a power cut or a failing disk leaves the old archive or the pruned one.
+- Two runs at once, and mail that's delivered or flagged during a run: that the last look, which is made
+  before every swap, notices the change, and that the lock lasts until the swap is done.
