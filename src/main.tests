@@ -145,6 +145,16 @@ test "a flagged message doesn't lose what follows a From line in its body" with 
   })
 }
 
+test "nor if an empty line or a postscript comes after that From line" with scenarios {
+  rest = each("\nand then it stops.\n", "and then it stops.\nPS: call me\n", "")
+  body = "The log says:\nFrom bob@example.com Fri May  1 07:00:00 2020\n{rest}"
+  contents = stored("2020-05-01 08:00:00", "Flagged", "X-Status: F\n", body)
+  with_archive(contents, () => {
+    expect run_command("mail {tiers}").exit_code == 0
+    expect read_file("mail") == contents
+  })
+}
+
 test "a folder's own data is kept, and takes no message's place" with scenarios {
   subject = "DON'T DELETE THIS MESSAGE -- FOLDER INTERNAL DATA"
   folder_data = stored(each("2020-05-01 08:00:00", "2026-11-01 08:00:00"), subject, "X-IMAP: 1 2\n")
