@@ -155,6 +155,40 @@ test "nor if an empty line or a postscript comes after that From line" with scen
   })
 }
 
+// What a body may hold, short of another message's header. The reader takes the last four for the
+// start of a message.
+table BodyLine | text: Str {
+  prose        | "and so on"
+  empty        | ""
+  postscript   | "PS: call me"
+  clock_time   | "10:30 suits me"
+  web_address  | "https://example.com"
+  old_from     | "From bob@example.com Fri May  1 07:00:00 2020"
+  newer_from   | "From bob@example.com Sun Nov  1 07:00:00 2026"
+  undated_from | "From bob@example.com"
+  prose_from   | "From 10:00:00 on 5 May 2020 we meet"
+}
+
+fn body_of(lines: [BodyLine]) -> Text { lines.map(line => "{line.text}\n").join("") }
+
+test "a message that has to be kept is kept whole, whatever its body holds" (
+  lines: List<BodyLine>,
+  has_cr_lf: Bool,
+) with scenarios {
+  (received_at, header) = each(
+    ("2020-05-01 08:00:00", "X-Status: F\n"),
+    ("2026-11-03 08:00:00", ""),
+    ("2027-01-06 08:00:00", ""),
+  )
+  wanted = stored(received_at, "Wanted", header, body_of(lines))
+    .replace("\n", if has_cr_lf { "\r\n" } else { "\n" })
+  ancient = stored("2020-05-01 06:00:00", "Ancient")
+  with_archive(ancient + wanted + ancient, () => {
+    expect run_command("mail {tiers}").exit_code == 0
+    expect read_file("mail") == wanted
+  })
+}
+
 test "a folder's own data is kept, and takes no message's place" with scenarios {
   subject = "DON'T DELETE THIS MESSAGE -- FOLDER INTERNAL DATA"
   folder_data = stored(each("2020-05-01 08:00:00", "2026-11-01 08:00:00"), subject, "X-IMAP: 1 2\n")
