@@ -91,8 +91,18 @@ pub fn may_hide_another(bytes: [u8]) -> Bool {
   false
 }
 
-// Whether a message has only prose where its header should be. The reader has then probably cut it
-// off the message before it, at an unquoted From line in that one's body.
-pub fn may_be_fragment(fields: [[u8]]) -> Bool {
-  not fields.is_empty() and not fields.any(field => looks_like_field(field))
+const usual_names: List<Text> = [
+  "date", "from", "message-id", "received", "return-path", "status", "subject", "to",
+]
+
+// Whether a field is one that mail programs write. Prose has colons too, as in "PS: call me".
+fn is_usual_field(field: [u8]) -> Bool {
+  (written, some(_)) = field.cut(':') else return false
+  name = written.trim_end()
+  name.first_items(2).equals_no_case_ascii("x-")
+    or usual_names.any(usual => name.equals_no_case_ascii(usual))
 }
+
+// Whether a message lacks a header. The reader has then probably cut it off the message before it,
+// at an unquoted From line in that one's body.
+pub fn may_be_fragment(fields: [[u8]]) -> Bool { not fields.any(field => is_usual_field(field)) }

@@ -28,3 +28,9 @@ test "one that's quoted or has no date doesn't" {
   )
   expect not may_hide_another("{line}\nTo: ann@example.com\n\nHi\n")
 }
+
+test "any one of the usual fields makes a header" {
+  name = each("Date", "From", "Message-ID", "Received", "Return-Path", "Status", "TO", "x-uid")
+  expect not may_be_fragment(header.fields("broken\n{name}{each(":", " :")} 1\n\nHi\n"))
+  expect may_be_fragment(header.fields("{name}\n\n{name}: 1\n"))
+}

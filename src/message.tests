@@ -21,7 +21,7 @@ test "the sender and the time come from the From line, and the subject is decode
 }
 
 test "a time zone is taken into account" {
-  expect summary_of("From 1@xxx Mon Jan 04 01:00:00 +0200 2027\n\n").mail.received_at
+  expect summary_of("From 1@xxx Mon Jan 04 01:00:00 +0200 2027\nTo: ann\n\n").mail.received_at
     == at("2027-01-03 23:00:00")
 }
 
@@ -70,11 +70,11 @@ test "a placeholder date is no receipt time" {
 }
 
 test "a message that may hide another is in doubt" {
-  expect summary_of("{separator}\n\nHi\n\nFrom root\nSubject: Hidden\n\n").doubt
+  expect summary_of("{separator}\nTo: ann\n\nHi\n\nFrom root\nSubject: Hidden\n\n").doubt
     == :may_hide_another
 
   body = "Hi\n\n{separator}\nX-Status: F\n\nHidden\n"
-  expect summary_of("{separator}\nContent-Length: {body.size}\n\n{body}\n").doubt
+  expect summary_of("{separator}\nTo: ann\nContent-Length: {body.size}\n\n{body}\n").doubt
     == :may_hide_another
 }
 
@@ -84,5 +84,5 @@ test "prose and quoted From lines raise no doubt" {
     "From the site\nhttps://example.com",
     ">{separator}\nSubject: Quoted",
   )
-  expect summary_of("{separator}\n\n{body}\n\n").doubt is none
+  expect summary_of("{separator}\nTo: ann\n\n{body}\n\n").doubt is none
 }
