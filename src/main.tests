@@ -189,6 +189,16 @@ test "a message that has to be kept is kept whole, whatever its body holds" (
   })
 }
 
+test "the end of an old message isn't left behind to take another's place" with scenarios {
+  body = "The log says:\nFrom bob@example.com Sun Nov  1 08:00:00 2026\nand then it stops.\n"
+  contents = stored("2020-05-01 08:00:00", "Ancient", body: body)
+    + stored("2026-11-03 09:00:00", "First of the month")
+  with_archive(contents, () => {
+    for _ in 0..2 { expect run_command("mail {tiers}").exit_code == 0 }
+    expect read_file("mail") == contents
+  })
+}
+
 test "a folder's own data is kept, and takes no message's place" with scenarios {
   subject = "DON'T DELETE THIS MESSAGE -- FOLDER INTERNAL DATA"
   folder_data = stored(each("2020-05-01 08:00:00", "2026-11-01 08:00:00"), subject, "X-IMAP: 1 2\n")
