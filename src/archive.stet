@@ -19,7 +19,7 @@ pub type Archive {
   changed_at: FileTime,
   pub readonly entries: List<Entry>,
 }
-  claim leaves_no_gap(@entries)
+  claim leaves_no_gap(@entries) and cuts_no_message(@entries)
 
 // Whether the first entry starts the file, and each of the others starts where the last one ends.
 spec fn leaves_no_gap(entries: [Entry]) -> Bool {
@@ -28,12 +28,21 @@ spec fn leaves_no_gap(entries: [Entry]) -> Bool {
   }
 }
 
+// Whether both sides are protected, wherever the reader may have cut a message in two.
+spec fn cuts_no_message(entries: [Entry]) -> Bool {
+  every index in 1..entries.size {
+    if entries[index].summary.doubt == :may_be_fragment {
+      entries[index - 1].summary.mail.is_protected and entries[index].summary.mail.is_protected
+    }
+  }
+}
+
 // Another program has changed the archive, or is about to, so a swap could lose mail.
 pub data InUse {}
 
 // Only one message is in memory at a time.
 fn read_entries(file: io.File) -> List<Entry> {
-  claim if succeeds { leaves_no_gap(result) }
+  claim if succeeds { leaves_no_gap(result) and cuts_no_message(result) }
 
   var reader = message.new_reader(), at: Size = 0, start: Size = 0, entries = List<Entry>()
   while reader.next(() => file.next_at(edit at)) is some(next) {

@@ -199,6 +199,29 @@ test "the end of an old message isn't left behind to take another's place" with 
   })
 }
 
+table Arrival | time: Str {
+  ancient     | "2020-05-01 08:00:00"
+  earlier     | "2026-11-03 08:00:00"
+  later       | "2026-11-04 08:00:00"
+  recent      | "2027-01-06 08:00:00"
+}
+
+data Note { arrival: Arrival, lines: List<BodyLine> }
+
+test "a message stays or goes whole, and a second run drops nothing" (notes: List<Note>)
+    with scenarios {
+  texts = List.filled_by(notes.size, number => {
+    stored(notes[number].arrival.time, "<{number}>", body: body_of(notes[number].lines))
+  })
+
+  with_archive(texts.join(""), () => {
+    expect run_command("mail {tiers}").exit_code == 0
+    pruned = read_file("mail") else panic("the archive is gone")
+    expect pruned == texts.filter(text => pruned.contains(text)).join("")
+    expect run_command("mail {tiers} --dry-run").stdout == ""
+  })
+}
+
 test "a folder's own data is kept, and takes no message's place" with scenarios {
   subject = "DON'T DELETE THIS MESSAGE -- FOLDER INTERNAL DATA"
   folder_data = stored(each("2020-05-01 08:00:00", "2026-11-01 08:00:00"), subject, "X-IMAP: 1 2\n")
