@@ -43,8 +43,9 @@
   kept and reported. It may be two messages that couldn't be told apart. A dated From line counts even
   at the end of another line, as after an interrupted delivery. A web address isn't a field.
 - A message after the first that has no header is kept and reported, and takes no other's place. It may
-  be the end of the message before it. A header needs a Date, From, Message-ID, Received, Return-Path,
-  Status, Subject or To field, or one that begins with `X-`.
+  be the end of the message before it, so that one is kept too, and reported unless it's flagged. A header
+  needs a Date, From, Message-ID, Received, Return-Path, Status, Subject or To field, or one that begins
+  with `X-`.
 - The first message is kept, and not reported, if it's Dovecot's or Alpine's folder data.
 - If nothing is dropped, the archive isn't rewritten. If everything is, it's left as an empty file.
 - The pruned archive keeps the original's permissions. A symbolic link to it is followed, and stays.

@@ -47,9 +47,15 @@ fn read_entries(file: io.File) -> List<Entry> {
   var reader = message.new_reader(), at: Size = 0, start: Size = 0, entries = List<Entry>()
   while reader.next(() => file.next_at(edit at)) is some(next) {
     invariant leaves_no_gap(entries) and start == (entries.last()?.end else 0)
+    invariant cuts_no_message(entries)
 
     end = reader.offset()
-    entries.push(Entry { start, end, summary: message.summarize(next, is_first: start == 0) })
+    summary = message.summarize(next, is_first: start == 0)
+    if summary.doubt == :may_be_fragment and edit entries.last() is some(previous) {
+      previous.summary.keep_with_fragment()
+    }
+
+    entries.push(Entry { start, end, summary })
     start = end
   }
 

@@ -194,7 +194,17 @@ test "the end of an old message isn't left behind to take another's place" with 
   contents = stored("2020-05-01 08:00:00", "Ancient", body: body)
     + stored("2026-11-03 09:00:00", "First of the month")
   with_archive(contents, () => {
-    for _ in 0..2 { expect run_command("mail {tiers}").exit_code == 0 }
+    for _ in 0..2 {
+      expect run_command("mail {tiers}") == CommandResult {
+        stderr: """
+          1\tkept: may go on in the next message\t2020-05-01T08:00:00Z\tann@example.com\tAncient
+          2\tkept: may be part of the message before it\t-\tbob@example.com\t
+          kept 3 messages and dropped 0
+
+          """,
+      }
+    }
+
     expect read_file("mail") == contents
   })
 }

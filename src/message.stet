@@ -11,10 +11,18 @@ pub table Doubt    | text: Str {
   undated          | "no receipt time"
   may_hide_another | "may hold a second message"
   may_be_fragment  | "may be part of the message before it"
+  may_go_on        | "may go on in the next message"
 }
 
 // The sender and the subject are only for reports, and may hold any characters.
 pub data Summary { mail: Mail, doubt: Doubt? = none, sender: Text, subject: Text }
+
+// Keeps a message whose end may have been cut off, since that end is kept.
+pub fn Summary.keep_with_fragment(edit self) {
+  if @mail.is_protected { return }
+  @mail.is_protected = true
+  @doubt = :may_go_on
+}
 
 // Returns a reader of the messages that `summarize` takes.
 pub fn new_reader() -> mbox.Reader {
