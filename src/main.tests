@@ -241,6 +241,18 @@ test "a folder's own data is kept, and takes no message's place" with scenarios 
   })
 }
 
+test "so is that of a second folder, which was appended to the archive" with scenarios {
+  subject = "DON'T DELETE THIS MESSAGE -- FOLDER INTERNAL DATA"
+  contents = stored("2027-01-06 08:00:00", "Recent")
+    + stored("2026-11-01 08:00:00", subject, "X-IMAP: 1 2\n")
+    + stored("2026-11-03 09:00:00", "First of the month")
+  with_archive(contents, () => {
+    expect run_command("mail {tiers}")
+      == CommandResult { stderr: "kept 3 messages and dropped 0\n" }
+    expect read_file("mail") == contents
+  })
+}
+
 // Ways to store a message that reading it and writing it again would change.
 table Oddity   | header: Str           | body: Str {
   plain        | ""                    | "Hello.\n"
