@@ -47,9 +47,7 @@ pub fn summarize(message: mbox.Message, is_first: Bool) -> Summary {
   }
 
   // Nor is a second message, flagged or not, that the reader has joined to this one.
-  claim if boundaries.has_inner_header(message.bytes) {
-    result.doubt is not none or (is_first and result.mail.received_at is none)
-  }
+  claim if boundaries.has_inner_header(message.bytes) { result.doubt is not none }
 
   // Nothing else exempts a message from the schedule.
   claim if result.mail.is_protected {
@@ -59,8 +57,9 @@ pub fn summarize(message: mbox.Message, is_first: Bool) -> Summary {
   // Whatever is reported as kept is protected.
   claim if result.doubt is not none { result.mail.is_protected }
 
-  // A message with no time is reported, unless it's first in the file and may be the folder's data.
-  claim if result.mail.received_at is none { result.doubt is not none or is_first }
+  // A folder's own data takes no real message's place. Anything else with no time is reported.
+  claim if message.is_folder_data() { result.mail.received_at is none }
+  claim if result.mail.received_at is none { result.doubt is not none or message.is_folder_data() }
 
   // The time is the From line's, and nothing that's inside the message.
   claim result.mail.received_at is none or result.mail.received_at == message.received_at
