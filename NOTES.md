@@ -46,7 +46,8 @@
   be the end of the message before it, so that one is kept too, and reported unless it's flagged. A header
   needs a Date, From, Message-ID, Received, Return-Path, Status, Subject or To field, or one that begins
   with `X-`.
-- The first message is kept, and not reported, if it's Dovecot's or Alpine's folder data.
+- Dovecot's or Alpine's folder data, which has an X-IMAP field, is kept wherever it is in the file. It
+  takes no message's place, and isn't reported as having no time.
 - If nothing is dropped, the archive isn't rewritten. If everything is, it's left as an empty file.
 - The pruned archive keeps the original's permissions. A symbolic link to it is followed, and stays.
 - Any change to the archive during a real run stops the swap, even one to its permissions. On a disk

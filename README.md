@@ -46,8 +46,8 @@ that write and print. They rely on the standard library, and cover the years 0 t
   Gmail star that shows only once the labels are decoded.
 - A message with a line inside it that begins with "From ", and a field (`Name:`) in the paragraph
   below that. It may hold a second message, so it's reported.
-- A message for which no receipt time was found. It's reported too. For the first message in the
-  file, which may be the folder's own data, these two reports are only tested.
+- A message for which no receipt time was found. It's reported too, unless extra/mbox takes it for
+  a folder's own data.
 - Mail that's no older than the recent window, or is dated in the future.
 
 **The schedule**

@@ -68,24 +68,21 @@ pub fn summarize(message: mbox.Message, is_first: Bool) -> Summary {
   sender = message.sender
   subject = header.subject(fields)
 
-  // This isn't mail. With no time, it's kept, and takes no real message's place.
-  if is_first and message.is_folder_data() {
-    return Summary { mail: Mail { received_at: none }, sender, subject }
-  }
-
-  // With no time, this takes no real message's place either.
+  // With no time, this is kept, and takes no real message's place.
   if not is_first and boundaries.may_be_fragment(fields) {
     mail = Mail { received_at: none, is_protected: true }
     return Summary { mail, doubt: :may_be_fragment, sender, subject }
   }
 
-  received_at = if message.received_at is some(moment) and not is_placeholder(moment) {
+  // Nor does a folder's own data, which isn't mail. It comes first, unless folders were joined.
+  is_mail = not message.is_folder_data()
+  received_at = if is_mail and message.received_at is some(moment) and not is_placeholder(moment) {
     moment
   } else {
     none
   }
 
-  doubt: Doubt? = if received_at is none {
+  doubt: Doubt? = if is_mail and received_at is none {
     :undated
   } else if boundaries.may_hide_another(message.bytes) {
     :may_hide_another

@@ -86,3 +86,9 @@ test "prose and quoted From lines raise no doubt" {
   )
   expect summary_of("{separator}\nTo: ann\n\n{body}\n\n").doubt is none
 }
+
+test "folder data is reported only if it may hide a message" {
+  text = "{separator}\nX-IMAP: 1 2\n\nThis isn't mail.\n\n"
+  expect summary_of(text).doubt is none
+  expect summary_of("{text}From root\nSubject: Hidden\n\n").doubt == :may_hide_another
+}
