@@ -133,6 +133,18 @@ test "mail that was appended to an unfinished message isn't dropped with it" wit
   })
 }
 
+test "nor is mail with an undated From line, or with an old Mac's line endings" with scenarios {
+  ancient = stored("2020-05-01 08:00:00", "Ancient")
+  contents = each(
+    "{ancient.trim_end()}From bob@example.com\nX-Status: F\n\nHello.\n\n",
+    ancient + stored("2027-01-06 08:00:00", "New", "X-Status: F\n").replace("\n", "\r"),
+  )
+  with_archive(contents, () => {
+    expect run_command("mail {tiers}").exit_code == 0
+    expect read_file("mail") == contents
+  })
+}
+
 test "a flagged message doesn't lose what follows a From line in its body" with scenarios {
   body = "The log says:\nFrom bob@example.com Sun Nov  1 08:00:00 2026\nand then it stops.\n"
   contents = stored("2020-05-01 08:00:00", "Flagged", "X-Status: F\n", body)
