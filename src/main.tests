@@ -145,6 +145,28 @@ test "nor is mail with an undated From line, or with an old Mac's line endings" 
   })
 }
 
+// The subject has no space in it. After one, an undated From line would read as more of the
+// subject.
+test "appended mail is kept, however it's written and wherever the file was torn" with scenarios {
+  ancient = "From ann@example.com Fri May  1 08:00:00 2020\nTo: Bo B\nSubject:Old\n\nHi you\n\n"
+  torn = ancient[..each(ancient.cut('\n').0.size + 1..=ancient.size)]
+  from_line = each(
+    "From bob@example.com Wed Jan  6 08:00:00 2027",
+    "From bob@example.com Wed Jan  6 08:00:00 PST 2027",
+    "From - Wed Jan  6 08:00:00 2027",
+    "From bob@example.com",
+    "From -",
+    "From ",
+  )
+  ending = each("\n", "\r\n", "\r")
+  arrival = "{from_line}\nX-Status: F\n\nHello.\n\n".replace("\n", ending)
+  with_archive(torn + arrival, () => {
+    expect run_command("mail {tiers}").exit_code == 0
+    is_told_apart = torn.ends_with("\n") and ending != "\r"
+    expect read_file("mail") == if is_told_apart { arrival } else { torn + arrival }
+  })
+}
+
 test "a flagged message doesn't lose what follows a From line in its body" with scenarios {
   body = "The log says:\nFrom bob@example.com Sun Nov  1 08:00:00 2026\nand then it stops.\n"
   contents = stored("2020-05-01 08:00:00", "Flagged", "X-Status: F\n", body)
