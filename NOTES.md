@@ -40,8 +40,9 @@
 - The weekly and the monthly tier usually begin partway through a week or a month. That part counts
   as the first of the N.
 - A message that has an unquoted From line inside it, with a field anywhere in the paragraph below, is
-  kept and reported. It may be two messages that couldn't be told apart. A dated From line counts even
-  at the end of another line, as after an interrupted delivery. A web address isn't a field.
+  kept and reported. It may be two messages that couldn't be told apart. A From line of the usual kinds
+  counts even at the end of another line, as after an interrupted delivery, or among lines that end in CR
+  alone. A web address isn't a field.
 - A message after the first that has no header is kept and reported, and takes no other's place. It may
   be the end of the message before it, so that one is kept too, and reported unless it's flagged. A header
   needs a Date, From, Message-ID, Received, Return-Path, Status, Subject or To field, or one that begins

@@ -39,7 +39,7 @@ fn looks_like_field(line: [u8]) -> Bool {
   name_end > 0 and line.get(line.skip(name_end, blanks)) == ':'
 }
 
-// Whether a dated From line has been joined to the end of another line. That happens when mail is
+// Whether a From line has been joined to the end of another line. That happens when mail is
 // appended to a file that lacks its last line ending, as after an interrupted delivery.
 fn ends_with_from_line(line: [u8]) -> Bool {
   var at = line.find_bytes("From ") else return false
@@ -50,8 +50,13 @@ fn ends_with_from_line(line: [u8]) -> Bool {
   if before.starts_with(">") and before.all(byte => byte is '>' | ' ') { return false }
   if before == "X-Mailbox-Line: " { return false }
 
-  messages = mbox.parse(concat([line[at..], "\n"])) catch mbox.FormatError(_) { return false }
-  messages.any(message => message.received_at is not none)
+  // With no time of day, it's just a subject's last words, as in "News From bob@example.com".
+  if before.starts_with("Subject:") and before.ends_with(" ") and not line[at..].has(':') {
+    return false
+  }
+
+  _ = mbox.parse(concat([line[at..], "\n"])) catch mbox.FormatError(_) { return false }
+  true
 }
 
 // Whether a From line inside the message is followed by a header. The reader runs two messages
@@ -83,6 +88,10 @@ pub fn may_hide_another(bytes: [u8]) -> Bool {
     end = line_end(bytes, start)
     line = bytes[start..end]
     if follows_from_line and looks_like_field(line) { return true }
+
+    // Mail from an old Mac has CR alone for a line ending, so all of it is in one line here.
+    if line.trim_end().has('\r') and may_hide_another(line.replace("\r", "\n")) { return true }
+
     if starts_with_empty_line(bytes[start..]) { follows_from_line = false }
     if line.starts_with("From ") or ends_with_from_line(line) { follows_from_line = true }
     start = end + 1

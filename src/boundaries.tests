@@ -18,7 +18,20 @@ test "a dated From line counts at the end of another line" {
   expect may_hide_another(text.replace("\n", each("\n", "\r\n")))
 }
 
-test "one that's quoted or has no date doesn't" {
+test "so does one with no date that can be read" {
+  line = each(
+    "HiFrom bob@example.com",
+    "Subject: NeFrom bob@example.com",
+    "Subject: From bob@example.com Thu Jan  7 08:00:00 PST 2027",
+  )
+  expect may_hide_another("{line}\nTo: ann@example.com\n\nHi\n")
+}
+
+test "a stray CR raises no doubt" {
+  expect not may_hide_another("Subject: Old\n\nNote: one\rFrom here on\rit's easy\r\r\n")
+}
+
+test "a From line that's quoted, or is only a subject's last words, doesn't count" {
   line = each(
     ">>{from_line}",
     "> > {from_line}",
