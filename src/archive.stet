@@ -4,6 +4,7 @@ import file_details
 import io
 import system { Disk, FileTime }
 import tasks
+import extra/mbox
 import ./message { Summary }
 import ./retention { Verdict, kept_indexes }
 
@@ -37,12 +38,34 @@ spec fn cuts_no_message(entries: [Entry]) -> Bool {
   }
 }
 
+// Whether an entry has this summary, or differs from it only by being kept and reported.
+spec fn stands_for(entry: Entry, summary: Summary) -> Bool {
+  entry.summary.mail.received_at == summary.mail.received_at
+    and (entry.summary == summary
+      or (entry.summary.mail.is_protected and entry.summary.doubt is not none))
+}
+
 // Another program has changed the archive, or is about to, so a swap could lose mail.
 pub data InUse {}
 
 // Only one message is in memory at a time.
 fn read_entries(file: io.File) -> List<Entry> {
   claim if succeeds { leaves_no_gap(result) and cuts_no_message(result) }
+
+  // The reader gets to the end of the file, since the copy would lack whatever it hadn't reached.
+  claim if succeeds { last mbox.Reader.next returned none }
+
+  // Each message that it gives is summarized once, and the entries follow those summaries.
+  claim before message.summarize(given, _) {
+    last mbox.Reader.next returned some(next) and given == next
+  }
+
+  claim if succeeds { mbox.Reader.next.calls.size == result.size + 1 }
+  claim if succeeds {
+    result.size == message.summarize.calls.size and every index, call in message.summarize.calls {
+      call.result is some(summary) and stands_for(result[index], summary)
+    }
+  }
 
   var reader = message.new_reader(), at: Size = 0, start: Size = 0, entries = List<Entry>()
   while reader.next(() => file.next_at(edit at)) is some(next) {
@@ -70,7 +93,22 @@ fn wait_for_tick(changed_at: FileTime) {
 }
 
 pub fn Archive.read(path: Path) -> Archive {
-  claim if succeeds { result.path == path }
+  claim if succeeds { result.path == path and result.file.name == path.display() }
+  claim if succeeds {
+    last read_entries(_) returned entries and result.entries == entries
+  }
+
+  // What the last look compares with comes from before the messages were read.
+  claim before read_entries(source) {
+    source.name == path.display()
+      and io.File.stat returned _
+      and file_details.metadata_of<io.File> returned _
+  }
+
+  claim if succeeds {
+    io.File.stat.calls.first()?.result == result.as_read
+      and file_details.metadata_of<io.File>.calls.first()?.result?.changed == result.changed_at
+  }
 
   file = io.open(path)
   as_read = file.stat()
@@ -142,7 +180,7 @@ fn Archive.copy_kept(self, verdicts: [Verdict], edit out: file_changes.Writer) {
 // write to the old file.
 fn Archive.lock_if_unchanged(self) -> io.File {
   // The last look comes under the lock, so nothing that honors it can slip in before the swap.
-  claim before io.stat(_) { Disk.lock(_, _, _, :exclusive) returned :done }
+  claim before io.stat(_) { Disk.lock(_, 0, 1 << 61, :exclusive) returned :done }
   claim if succeeds {
     last io.stat(path) returned now and path == @path and now == @as_read
   }
@@ -193,7 +231,10 @@ pub fn Archive.replace(self, verdicts: [Verdict]) {
   claim before Disk.publish(_, _, _) { Archive.lock_if_unchanged returned _ }
 
   // If anything is dropped, success means that the archive was replaced.
-  claim before file_changes.save_by_writer(path, _, _) { path == @path }
+  claim before file_changes.save_by_writer(path, durable, _) {
+    path == @path and durable and file_changes.save_by_writer never called
+  }
+
   claim if succeeds and verdicts.any(verdict => verdict is :drop(_)) {
     file_changes.save_by_writer returned _
   }
