@@ -1,6 +1,17 @@
 # Notes
 
 ## Open questions
+- **Should a run take the dot-lock, ARCHIVE.lock?** Here it neither takes nor looks at one. So a delivery
+  that opens the archive in the instant before the swap writes to the old file, and is lost with no
+  warning. Taking it would stop that for programs that honor it. But the limits in package.stet would
+  have to go from `may edit $1` to `may edit anything`, and a killed run would leave a lock that holds up
+  mail. README.md says how to take it from outside.
+- **Which mail readers' flags count?** Here it's the three under Other rules. A message is dropped like
+  any other if its only flag is in another field, such as X-Evolution, or is a Gmail label that isn't in
+  English, such as `Markiert`. A sample from the reader in use would settle it.
+- **May a message that's marked as deleted stand for its day, week or month?** Here it may. Its rivals
+  are dropped, so the period has nothing left once the mail reader removes it. The alternative is to
+  keep the earliest undeleted message too.
 - **How long is the recent window?** SPEC.md has four tiers, but only three numbers. Here `--days`
   counts the days that keep one message each, and the window has an option of its own, `--recent`,
   which is 30 days unless it's given.
@@ -17,8 +28,14 @@
   the Date or Received fields, which a sender can write. An archive whose From lines have no dates is
   therefore kept whole.
 - **Is a whole message that's pasted into another, From line and all, a message of its own?** Here it
-  is, unless it's quoted or inside a Content-Length, since no mail reader could tell otherwise. So it
-  doesn't share the outer message's flag.
+  is, unless it's quoted or inside a Content-Length. So it doesn't share the outer message's flag, and if
+  it's dropped, the rest of the outer message goes with it. Only where no empty line is above its From
+  line could it be told from real mail, and some programs write real mail that way too.
+- **Should more of what reads as ordinary text count as a second message?** Here these don't, so mail
+  that begins with one is dropped along with the message before it: "From" and a tab, an unusual From
+  line that has no header or is joined to another line, and a From line that's joined to a quoting `>`
+  or, if it has no time, to a space in a subject. Counting them would keep and report ordinary mail for
+  good.
 
 ## Rules that must always hold
 1. A message that I flagged is never dropped. Nor is a recent one, or one with no receipt time,
@@ -33,8 +50,7 @@
 
 ## Other rules
 - A message is flagged if X-Status has an F, X-Mozilla-Status has Thunderbird's star, or
-  X-Gmail-Labels has `Starred`. If a field is repeated, any of them counts. A message that's marked as
-  deleted is treated like any other.
+  X-Gmail-Labels has `Starred`. If a field is repeated, any of them counts.
 - A From line's date is in UTC unless it has a numeric offset. One that can't be read, as with a zone
   name such as PST, is no receipt time. Nor is a placeholder: any date before 1971, or git's.
 - The weekly and the monthly tier usually begin partway through a week or a month. That part counts
@@ -51,6 +67,7 @@
   takes no message's place, and isn't reported as having no time.
 - If nothing is dropped, the archive isn't rewritten. If everything is, it's left as an empty file.
 - The pruned archive keeps the original's permissions. A symbolic link to it is followed, and stays.
+  Another hard link to it keeps the old archive.
 - Any change to the archive during a real run stops the swap, even one to its permissions. On a disk
   that keeps times in whole seconds, a run waits two seconds before it reads, so that a change shows.
 - A killed run may leave a hidden copy beside the archive. The next run that drops mail removes it.

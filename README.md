@@ -1,9 +1,9 @@
 # prune-mail
 
 Trims an mbox archive without losing its history. It keeps all recent mail, then the earliest message
-of each day, then of each week, then of each month, and drops the rest. Flagged messages are always
-kept. So are messages with no receipt time, and those whose start or end is in doubt, which are
-reported on standard error.
+of each day, then of each week, then of each month, and drops the rest. Messages that are flagged in
+X-Status, or starred in Thunderbird or an English Gmail export, are always kept. So are messages with
+no receipt time, and those whose start or end is in doubt, which are reported on standard error.
 
     stet build -o tmp/prune-mail
     tmp/prune-mail archive.mbox --days 60 --weeks 26 --months 120 --dry-run
@@ -26,28 +26,31 @@ tabs between its number in the file, the rule, the receipt time, the sender and 
     3	one per month	2022-11-20T09:00:00Z	bob@example.com	Minutes
 
 A real run writes the pruned copy beside the archive, and swaps it in once it's on the disk. If
-another program has changed the archive meanwhile, has it locked or (on Linux) has it open for
-writing, the archive is left alone. The swap itself is under an fcntl lock, and no dot-lock is taken.
-A delivery that starts in that last instant is safe only if it opens the file again after waiting for
-the lock, so prune an archive, and not a busy inbox.
+another program has changed the archive meanwhile, holds an fcntl lock on it or (on Linux) has it open
+for writing, the archive is left alone. The swap itself is under an fcntl lock. A dot-lock is neither
+taken nor noticed, so a delivery that opens the file in that last instant can be lost. If mail is
+delivered straight to the archive by a program that honors dot-locks, hold `archive.mbox.lock` for the
+whole run, as with procmail's `lockfile`.
 
 The exit code is 0 for success, 1 for a failure, 2 for a wrong command line, and 3 if the archive was
 in use.
 
 A million messages (3 GB) take under 10 seconds and 250 MB. Memory also has to hold the largest
-message twice, or as much of the file as a wrong Content-Length field claims.
+message twice, or as much of the file as a wrong Content-Length field claims. A run can take minutes if
+thousands of wrong Content-Length fields all end inside one line that's megabytes long.
 
 ## What's proved
 The proofs begin with the messages and From-line dates that extra/mbox reads, and end with the calls
 that write and print. They rely on the standard library, and cover the years 0 to 9999.
 
 **What's never dropped**
-- A message with a flag in any field of its header, whatever else the header holds. This leaves out a
-  Gmail star that shows only once the labels are decoded.
+- A message with one of those three flags in any field of its header, whatever else the header holds.
+  This leaves out a Gmail star that shows only once the labels are decoded.
 - A message with a line inside it that begins with "From ", and a field (`Name:`) in the paragraph
   below that. It may hold a second message, so it's reported.
 - A message for which no receipt time was found. It's reported too, unless extra/mbox takes it for
   a folder's own data.
+- Both parts of a message, once one part has been found to be cut off the other.
 - Mail that's no older than the recent window, or is dated in the future.
 
 **The schedule**
@@ -57,24 +60,29 @@ that write and print. They rely on the standard library, and cover the years 0 t
   tier, a month's earliest isn't dropped on its way there. Any other message is dropped by the rule of
   its tier, unless it's recent, has no time, is reported, or has a flag or Gmail labels.
 - If pruning once on the last night would keep a message, so does each earlier run with the same
-  options. That takes the message's time and flag to be the same on each night.
+  options. That takes each message's time, and whether it's flagged or in doubt, to be the same on each
+  night.
+- A folder's own data, as extra/mbox tells it, takes no message's place.
 
 **What a run does**
+- It reads the archive until extra/mbox has no more messages, and judges each by its own time and flag.
 - A real run adds the stored bytes of each kept message to the copy, once and in order, and nothing
   else. The messages' places in the file leave no gap and don't overlap.
-- The swap comes only after that copy is complete and synced, and after a last look, under the lock,
-  has found the archive's identity, size and times unchanged.
+- There's at most one swap. It comes only after that copy is complete and synced, and after the archive
+  has been locked and a last look has found its identity, size and times as they were before it was read.
 - A dry run changes no file. It prints a line for each message that a real run would drop at that
   moment, in order, with its number and its rule, and no other line on standard output.
 
 ## What's only tested
-- Splitting the file into messages, pairing each one's time and flag with its place in the file, that
-  the last one ends with the file, and reading a From line's date.
+- Splitting the file into messages, where each one ends, that the last one ends with the file, and
+  reading a From line's date.
 - Finding a star in encoded Gmail labels, and that other labels don't keep a message.
-- Telling placeholder dates and folder data, a From line that's joined to the end of another line, and
-  a message that was cut off the one before it. Also that ordinary mail isn't taken for any of these.
-- That nightly runs keep no more than one run would.
+- Telling placeholder dates and folder data, a From line that's joined to the end of another line or
+  is among lines that end in CR, and a message that was cut off the one before it. Also that ordinary
+  mail isn't taken for any of these.
+- That nightly runs keep no more than one run would, and that a second run drops nothing.
 - The time, sender and subject in a report's lines, the rules' wording, and the totals.
 - That a kill, a power cut or a failing disk leaves the old archive or the pruned one.
 - Two runs at once, and mail that's delivered or flagged during a run: that the last look, which is made
-  before every swap, notices the change, and that the lock lasts until the swap is done.
+  before every swap, notices the change, and that the lock is on the archive and lasts until the swap is
+  done.
