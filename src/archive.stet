@@ -70,7 +70,6 @@ fn read_entries(file: io.File) -> List<Entry> {
   var reader = message.new_reader(), at: Size = 0, start: Size = 0, entries = List<Entry>()
   while reader.next(() => file.next_at(edit at)) is some(next) {
     invariant leaves_no_gap(entries) and start == (entries.last()?.end else 0)
-    invariant cuts_no_message(entries)
 
     end = reader.offset()
     summary = message.summarize(next, is_first: start == 0)

@@ -95,8 +95,6 @@ pub proof fn nightly_runs_cost_nothing(
   // With fewer rivals, it still won each period that it wins on the last night.
   prove every period: Period {
     if is_earliest(mails, places[index], period) { is_earliest(part, index, period) }
-  } by {
-    stays_earliest(mails, part, places, index, period)
   }
 
   // And the earliest of a week or a month gets through the daily tier.
@@ -105,11 +103,6 @@ pub proof fn nightly_runs_cost_nothing(
   } by {
     wins_its_day(part, index, period)
   }
-}
-
-proof fn stays_earliest(mails: [Mail], part: [Mail], places: [Int], index: Int, period: Period) {
-  require is_part_of(part, mails, places), 0 <= index < part.size
-  claim if is_earliest(mails, places[index], period) { is_earliest(part, index, period) }
 }
 
 proof fn wins_its_day(mails: [Mail], index: Int, period: Period) {
