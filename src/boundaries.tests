@@ -27,7 +27,8 @@ test "so does one with no date that can be read" {
   expect may_hide_another("{line}\nTo: ann@example.com\n\nHi\n")
 }
 
-test "a stray CR raises no doubt" {
+test "a stray CR raises no doubt, unless a From line is before it and a field after it" {
+  expect may_hide_another("Subject: Old\n\nxFrom 0:0 0000\r!:\n")
   expect not may_hide_another("Subject: Old\n\nNote: one\rFrom here on\rit's easy\r\r\n")
 }
 

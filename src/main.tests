@@ -4,6 +4,7 @@ import system { Disk }
 import server/scenarios {
   CommandResult, check_all_or_nothing, check_concurrent, read_file, read_file_bytes, run_command,
 }
+import ./boundaries
 import ./helpers { at, stored }
 
 // On January 7, 2027, these tiers begin on January 5, December 31, December 14 and November 1.
@@ -299,18 +300,22 @@ table Oddity   | header: Str           | body: Str {
 
 data Piece { oddity: Oddity, has_cr_lf: Bool, noise: List<u8>, is_old: Bool }
 
+fn Piece.last_line(self) -> List<u8> { concat(["x", @noise.filter(byte => byte != '\n'), "\n"]) }
+
 fn Piece.bytes(self) -> List<u8> {
   received_at = if @is_old { "2020-05-01 08:00:00" } else { "2027-01-06 08:00:00" }
   text = stored(received_at, "Odd", @oddity.header, @oddity.body)
-  noise = @noise.filter(byte => byte != '\n')
-  concat([if @has_cr_lf { text.replace("\n", "\r\n") } else { text }, "x", noise, "\n"])
+  concat([if @has_cr_lf { text.replace("\n", "\r\n") } else { text }, @last_line()])
 }
+
+// Noise may have CRs in it, and so can spell out a second message.
+fn Piece.is_kept(self) -> Bool { not @is_old or boundaries.may_hide_another(@last_line()) }
 
 test "kept messages keep their order and their bytes" (pieces: List<Piece>) with scenarios {
   unfinished = "From ann@example.com Wed Jan  6 08:00:00 2027\nSubject: No line ending"
   with_archive(concat([pieces.flat_map(piece => piece.bytes()), unfinished]), () => {
     expect run_command("mail {tiers}").exit_code == 0
-    kept = pieces.filter(piece => not piece.is_old).flat_map(piece => piece.bytes())
+    kept = pieces.filter(piece => piece.is_kept()).flat_map(piece => piece.bytes())
     expect read_file_bytes("mail") == concat([kept, unfinished])
   })
 }
