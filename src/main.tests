@@ -3,6 +3,7 @@ import sim
 import system { Disk }
 import server/scenarios {
   CommandResult, check_all_or_nothing, check_concurrent, read_file, read_file_bytes, run_command,
+  write_file,
 }
 import ./boundaries
 import ./helpers { at, stored }
@@ -460,5 +461,18 @@ test "mail that's flagged at any point of a run isn't lost" with scenarios {
     } else {
       expect result.exit_code == 0 and read_file("mail") == starred + pruned_sample()
     }
+  })
+}
+
+// With these, the mail of 2020 is in the monthly tier.
+const century = "--days 7 --weeks 4 --months 1200"
+
+test "a real run gives way to a delivery that holds the dot-lock" with scenarios {
+  contents = stored("2020-03-02 08:00:00", "First") + stored("2020-03-10 09:00:00", "Second")
+  with_archive(contents, () => {
+    write_file("mail.lock", "0\n")
+    result = run_command("mail {century}")
+    expect result.exit_code == 3 and result.stdout == "" and result.stderr.contains("mail.lock")
+    expect read_file("mail") == contents and read_file("mail.lock") == "0\n"
   })
 }
