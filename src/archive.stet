@@ -203,6 +203,15 @@ fn Archive.lock_if_unchanged(self) -> io.File {
   locked
 }
 
+// Whether the run has created the dot-lock of the file that `archive` leads to, and still has it.
+spec fn holds_dot_lock(archive: Path) -> Bool {
+  io.remove never called and any io.create_new(lock, _) returned _ {
+    any io.real_path(link) returned real {
+      link == archive and lock == system.any_path("{real}.lock")
+    }
+  }
+}
+
 // Writes the kept messages to a hidden file beside the archive, which takes the archive's place
 // once it's complete and on the disk.
 pub fn Archive.replace(self, verdicts: [Verdict]) {
@@ -228,6 +237,10 @@ pub fn Archive.replace(self, verdicts: [Verdict]) {
   claim before file_changes.Writer.sync(_) { Archive.copy_kept returned _ }
   claim before Archive.lock_if_unchanged(_) { file_changes.Writer.sync returned _ }
   claim before Disk.publish(_, _, _) { Archive.lock_if_unchanged returned _ }
+
+  // No delivery that honors the dot-lock can come between the last look and the swap.
+  claim before Archive.lock_if_unchanged(_) { holds_dot_lock(@path) }
+  claim before Disk.publish(_, _, _) { holds_dot_lock(@path) }
 
   // If anything is dropped, success means that the archive was replaced.
   claim before file_changes.save_by_writer(path, durable, _) {

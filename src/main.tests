@@ -1,6 +1,7 @@
 // These tests run the real main on a simulated machine.
 import sim
 import system { Disk }
+import tasks
 import server/scenarios {
   CommandResult, check_all_or_nothing, check_concurrent, read_file, read_file_bytes, run_command,
   write_file,
@@ -474,5 +475,53 @@ test "a real run gives way to a delivery that holds the dot-lock" with scenarios
     result = run_command("mail {century}")
     expect result.exit_code == 3 and result.stdout == "" and result.stderr.contains("mail.lock")
     expect read_file("mail") == contents and read_file("mail.lock") == "0\n"
+  })
+}
+
+// Adds a message as procmail does, under the dot-lock alone. It waits for the lock, and stalls
+// before the step with this number.
+fn append_under_dot_lock(text: Str, slow_step: Int) {
+  loop {
+    _ = io.create_new("mail.lock", replacing: none) catch io.Error { reason: :exists, .. } {
+      _ = tasks.sleep(1s)
+      continue
+    }
+
+    break
+  }
+
+  if slow_step == 1 { _ = tasks.sleep(1m) }
+  file = io.open_to_write("mail", create: false)
+  if slow_step == 2 { _ = tasks.sleep(1m) }
+  file.add(text[..60])
+  if slow_step == 3 { _ = tasks.sleep(1m) }
+  file.add(text[60..])
+  _ = take file
+  if slow_step == 4 { _ = tasks.sleep(1m) }
+  expect io.exists("mail.lock")
+  io.remove("mail.lock")
+}
+
+// The run is paused for half a second at most, so it goes on while the delivery waits or stalls.
+test "mail that's delivered under the dot-lock isn't lost, whenever it arrives" with scenarios {
+  with_archive(sample().join(""), () => {
+    arrival = stored("2027-01-07 03:00:00", "New")
+    (operation, slow_step) = (each(1..=50), each(0..=4))
+    (result, delivery) = sim.pause_at_file_operation(
+      operation,
+      500ms,
+      () => run_command("mail {tiers}"),
+      _ => scenarios.main_host().run_function(() => {
+        append_under_dot_lock(arrival, slow_step) catch e { panic("{e}") }
+      }),
+    )
+
+    if operation == 50 { expect delivery is none }  // So no operation was left out.
+    delivered = if delivery is none { "" } else { arrival }
+    if result.exit_code == 3 {
+      expect delivery is not none and read_file("mail") == sample().join("") + delivered
+    } else {
+      expect result.exit_code == 0 and read_file("mail") == pruned_sample() + delivered
+    }
   })
 }
