@@ -1,11 +1,6 @@
 # Notes
 
 ## Open questions
-- **Should a run take the dot-lock, ARCHIVE.lock?** Here it neither takes nor looks at one. So a delivery
-  that opens the archive in the instant before the swap writes to the old file, and is lost with no
-  warning. Taking it would stop that for programs that honor it. But the limits in package.stet would
-  have to go from `may edit $1` to `may edit anything`, and a killed run would leave a lock that holds up
-  mail. README.md says how to take it from outside.
 - **Which mail readers' flags count?** Here it's the three under Other rules. A message is dropped like
   any other if its only flag is in another field, such as X-Evolution, or is a Gmail label that isn't in
   English, such as `Markiert`. A sample from the reader in use would settle it.
@@ -46,7 +41,10 @@
 4. The messages that are kept stay in their order, byte for byte.
 5. A dry run changes nothing, and lists just what a real run would drop, each with its rule.
 6. Whatever fails, I have the whole old archive or the whole pruned one.
-7. Mail that's delivered or flagged while the pruned copy is being made isn't lost.
+7. Mail that's delivered or flagged while the pruned copy is being made isn't lost. Nor is mail
+   from a program that takes the dot-lock before it opens the archive, whenever it arrives.
+8. A run changes no file but the archive, its copies and its own dot-lock. Only a kill or a failing
+   disk leaves that lock behind.
 
 ## Other rules
 - A message is flagged if X-Status has an F, X-Mozilla-Status has Thunderbird's star, or
@@ -71,3 +69,6 @@
 - Any change to the archive during a real run stops the swap, even one to its permissions. On a disk
   that keeps times in whole seconds, a run waits two seconds before it reads, so that a change shows.
 - A killed run may leave a hidden copy beside the archive. The next run that drops mail removes it.
+- Ctrl-C, any other signal that ends a run and a power cut all count as a kill.
+- A run's dot-lock is an empty file. If it can't be created or removed, the run exits with 1, though in
+  the second case the archive may have been pruned.

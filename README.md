@@ -27,10 +27,18 @@ tabs between its number in the file, the rule, the receipt time, the sender and 
 
 A real run writes the pruned copy beside the archive, and swaps it in once it's on the disk. If
 another program has changed the archive meanwhile, holds an fcntl lock on it or (on Linux) has it open
-for writing, the archive is left alone. The swap itself is under an fcntl lock. A dot-lock is neither
-taken nor noticed, so a delivery that opens the file in that last instant can be lost. If mail is
-delivered straight to the archive by a program that honors dot-locks, hold `archive.mbox.lock` for the
-whole run, as with procmail's `lockfile`.
+for writing, the archive is left alone.
+
+For the swap itself, a run takes an fcntl lock and the dot-lock, `archive.mbox.lock`. If the archive is
+a symbolic link, that lock is beside the real file. So mail can be delivered at any time by a program
+that takes the dot-lock before it opens the archive. If the lock is already there, the run changes
+nothing and names it. A dry run, or one that drops nothing, ignores it. Don't take the lock yourself
+around a run, which would then give way to you.
+
+A kill, a power cut or a failing disk can leave a stale lock, and so can another program. A run never
+removes one, however old it is. If the lock stays, check that no delivery, mail reader or prune-mail is
+using the archive, and then delete the file that the run names. Deleting a lock that's still in use can
+lose mail.
 
 The exit code is 0 for success, 1 for a failure, 2 for a wrong command line, and 3 if the archive was
 in use.
@@ -70,6 +78,8 @@ that write and print. They rely on the standard library, and cover the years 0 t
   else. The messages' places in the file leave no gap and don't overlap.
 - There's at most one swap. It comes only after that copy is complete and synced, and after the archive
   has been locked and a last look has found its identity, size and times as they were before it was read.
+- The run creates the real file's dot-lock only once the copy is synced, and before that last look. It
+  doesn't remove it before the swap.
 - A dry run changes no file. It prints a line for each message that a real run would drop at that
   moment, in order, with its number and its rule, and no other line on standard output.
 
@@ -83,6 +93,7 @@ that write and print. They rely on the standard library, and cover the years 0 t
 - That nightly runs keep no more than one run would, and that a second run drops nothing.
 - The time, sender and subject in a report's lines, the rules' wording, and the totals.
 - That a kill, a power cut or a failing disk leaves the old archive or the pruned one.
+- That mail that's delivered under the dot-lock isn't lost, at any point of a run.
 - Two runs at once, and mail that's delivered or flagged during a run: that the last look, which is made
   before every swap, notices the change, and that the lock is on the archive and lasts until the swap is
   done.

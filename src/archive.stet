@@ -48,6 +48,9 @@ spec fn stands_for(entry: Entry, summary: Summary) -> Bool {
 // Another program has changed the archive, or is about to, so a swap could lose mail.
 pub data InUse {}
 
+// Another program has the archive's dot-lock, or has left it behind.
+pub data DotLocked { lock: Path }
+
 // Only one message is in memory at a time.
 fn read_entries(file: io.File) -> List<Entry> {
   claim if succeeds { leaves_no_gap(result) and cuts_no_message(result) }
@@ -203,6 +206,27 @@ fn Archive.lock_if_unchanged(self) -> io.File {
   locked
 }
 
+// The file ARCHIVE.lock, which a delivery creates before it opens the archive. It's kept open so
+// that no other file can be given its identity.
+type DotLock { path: Path, file: io.File }
+
+// Fails if the lock exists, however old it is.
+fn DotLock.create(archive: Path) -> DotLock {
+  path = system.any_path("{io.real_path(archive)}.lock")
+  file = io.create_new(path, replacing: none) catch io.Error { reason: :exists, .. } {
+    fail DotLocked { lock: path }
+  }
+
+  DotLock { path, file }
+}
+
+// If someone has taken this lock for a stale one and replaced it, theirs is left alone.
+fn DotLock.release(take self) {
+  is_ours = io.stat(@path) is some(found) and found.is_same_file(@file.stat())
+  _ = take @file
+  if is_ours { io.remove(@path) }
+}
+
 // Whether the run has created the dot-lock of the file that `archive` leads to, and still has it.
 spec fn holds_dot_lock(archive: Path) -> Bool {
   io.remove never called and any io.create_new(lock, _) returned _ {
@@ -233,6 +257,8 @@ pub fn Archive.replace(self, verdicts: [Verdict]) {
     file_changes.Writer.sync,
     Archive.copy_kept,
     Archive.lock_if_unchanged,
+    DotLock.create,
+    DotLock.release,
   ]
   claim before file_changes.Writer.sync(_) { Archive.copy_kept returned _ }
   claim before Archive.lock_if_unchanged(_) { file_changes.Writer.sync returned _ }
@@ -240,7 +266,11 @@ pub fn Archive.replace(self, verdicts: [Verdict]) {
 
   // No delivery that honors the dot-lock can come between the last look and the swap.
   claim before Archive.lock_if_unchanged(_) { holds_dot_lock(@path) }
-  claim before Disk.publish(_, _, _) { holds_dot_lock(@path) }
+  claim before Disk.publish(_, _, _) { io.remove never called }
+
+  // That lock holds up mail, so it isn't taken until the copy is synced, and is always released.
+  claim before DotLock.create(_) { file_changes.Writer.sync returned _ }
+  claim after DotLock.create(_) returned _ { DotLock.release called }
 
   // If anything is dropped, success means that the archive was replaced.
   claim before file_changes.save_by_writer(path, durable, _) {
@@ -256,12 +286,19 @@ pub fn Archive.replace(self, verdicts: [Verdict]) {
     return
   }
 
-  var lock: io.File? = none  // It's out here so that it lasts until after the swap.
+  // The locks are out here so that they last until after the swap.
+  var dot_lock: DotLock? = none, lock: io.File? = none
   file_changes.save_by_writer(@path, out => {
     @copy_kept(verdicts, edit out)
 
     // The save would sync anyway, but that's slow, and has to come before the last look.
     out.sync()
+    dot_lock = DotLock.create(@path)
     lock = @lock_if_unchanged()
-  })
+  }) catch e {
+    if take dot_lock is some(held) { held.release() }
+    fail e
+  }
+
+  if take dot_lock is some(held) { held.release() }
 }

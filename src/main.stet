@@ -1,7 +1,7 @@
 // prune-mail ARCHIVE --days N --weeks N --months N [--recent N] [--dry-run]
 import cli
 import io
-import ./archive { Archive, InUse }
+import ./archive { Archive, DotLocked, InUse }
 import ./report
 import ./retention
 import ./schedule { Policy, Schedule }
@@ -95,6 +95,10 @@ fn main() -> u8 {
   prune(options.archive.path(), options.policy(), options.dry_run) catch e {
     return match e {
       InUse(_) => io.report(3, "prune-mail: the archive is in use, so it wasn't pruned. Try again")
+      DotLocked(held) => io.report(
+        3,
+        "prune-mail: the archive is in use, so it wasn't pruned. Try again once {held.lock} is gone",
+      )
       else => io.report(1, "prune-mail: {e}")
     }
   }

@@ -381,8 +381,18 @@ test "however its neighbors are written, only old unflagged mail is listed and d
   })
 }
 
+// Does what README.md asks of the user after a kill or a failing disk.
+fn main_without_stale_lock() -> u8 {
+  io.remove("mail.lock", durable: false) catch _ { return 1 }
+  main()
+}
+
 test "whatever fails, the archive is the old one or the pruned one" with scenarios {
-  with_archive(sample().join(""), () => check_all_or_nothing("mail {tiers}"))
+  contents = sample().join("")
+  scenarios.run(main_without_stale_lock, autostart: false, files: [("mail", contents)], () => {
+    scenarios.move_clock(at("2027-01-07 03:00:00") - Clock.now())
+    check_all_or_nothing("mail {tiers}", ignored_files: ["mail.lock"])
+  })
 }
 
 table Concurrent | arguments: Str {
@@ -414,7 +424,7 @@ fn append_under_lock(text: Str) -> Bool {
 test "mail that's delivered at any point of a run isn't lost" with scenarios {
   with_archive(sample().join(""), () => {
     arrival = stored("2027-01-07 03:00:00", "New")
-    operation = each(1..=40)
+    operation = each(1..=50)
     (result, was_delivered) = sim.pause_at_file_operation(
       operation,
       1m,
@@ -422,7 +432,7 @@ test "mail that's delivered at any point of a run isn't lost" with scenarios {
       _ => deliver(arrival),
     )
 
-    if operation == 40 { expect was_delivered is none }  // So no operation was left out.
+    if operation == 50 { expect was_delivered is none }  // So no operation was left out.
     if was_delivered != true { expect result.exit_code == 0 and deliver(arrival) }
     if result.exit_code == 3 {
       expect read_file("mail") == sample().join("") + arrival
@@ -446,7 +456,7 @@ test "mail that's flagged at any point of a run isn't lost" with scenarios {
   unstarred = stored("2020-05-01 07:00:00", "Wanted", "X-Mozilla-Status: 0001\n")
   starred = unstarred.replace("0001", "0005")
   with_archive(unstarred + sample().join(""), () => {
-    operation = each(1..=40)
+    operation = each(1..=50)
     (result, was_starred) = sim.pause_at_file_operation(
       operation,
       1m,
@@ -454,7 +464,7 @@ test "mail that's flagged at any point of a run isn't lost" with scenarios {
       _ => scenarios.main_host().run_function(() => star_under_lock() catch e { panic("{e}") }),
     )
 
-    if operation == 40 { expect was_starred is none }  // So no operation was left out.
+    if operation == 50 { expect was_starred is none }  // So no operation was left out.
     if was_starred != true {
       expect result.exit_code == 0 and read_file("mail") == pruned_sample()
     } else if result.exit_code == 3 {
@@ -475,6 +485,26 @@ test "a real run gives way to a delivery that holds the dot-lock" with scenarios
     result = run_command("mail {century}")
     expect result.exit_code == 3 and result.stdout == "" and result.stderr.contains("mail.lock")
     expect read_file("mail") == contents and read_file("mail.lock") == "0\n"
+
+    expect run_command("mail {century} --dry-run") == CommandResult {
+      stdout: "2\tone per month\t2020-03-10T09:00:00Z\tann@example.com\tSecond\n",
+      stderr: "would keep 1 message and drop 1\n",
+    }
+
+    expect run_command("mail --days 20000 --weeks 0 --months 0")
+      == CommandResult { stderr: "kept 2 messages and dropped 0\n" }
+    expect read_file("mail") == contents and read_file("mail.lock") == "0\n"
+  })
+}
+
+test "a run removes its dot-lock, so the next one can take it" with scenarios {
+  contents = stored("2020-03-02 08:00:00", "First") + stored("2020-03-10 09:00:00", "Second")
+  with_archive(contents, () => {
+    expect run_command("mail {century}")
+      == CommandResult { stderr: "kept 1 message and dropped 1\n" }
+    expect run_command("mail --days 7 --weeks 4 --months 0")
+      == CommandResult { stderr: "kept 0 messages and dropped 1\n" }
+    expect read_file("mail") == "" and read_file("mail.lock") is none
   })
 }
 
