@@ -68,7 +68,8 @@
   Another hard link to it keeps the old archive.
 - Any change to the archive during a real run stops the swap, even one to its permissions. On a disk
   that keeps times in whole seconds, a run waits two seconds before it reads, so that a change shows.
-- A killed run may leave a hidden copy beside the archive. The next run that drops mail removes it.
+- A kill or a failing disk may leave a hidden copy beside the archive. The next run that drops mail
+  removes it.
 - Ctrl-C, any other signal that ends a run and a power cut all count as a kill.
 - A run's dot-lock is an empty file. If it can't be created or removed, the run exits with 1, though in
   the second case the archive may have been pruned.

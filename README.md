@@ -79,7 +79,10 @@ that write and print. They rely on the standard library, and cover the years 0 t
 - There's at most one swap. It comes only after that copy is complete and synced, and after the archive
   has been locked and a last look has found its identity, size and times as they were before it was read.
 - The run creates the real file's dot-lock only once the copy is synced, and before that last look. It
-  doesn't remove it before the swap.
+  doesn't remove it before the swap, and goes on to release it whether the run succeeds or fails.
+- A run asks to change no file but the archive, which it saves by way of the hidden copy, and that
+  dot-lock. It removes the lock only if it has created it. package.stet can't name the lock, so it allows
+  any file, and it's these proofs that hold the program to those.
 - A dry run changes no file. It prints a line for each message that a real run would drop at that
   moment, in order, with its number and its rule, and no other line on standard output.
 
@@ -93,7 +96,8 @@ that write and print. They rely on the standard library, and cover the years 0 t
 - That nightly runs keep no more than one run would, and that a second run drops nothing.
 - The time, sender and subject in a report's lines, the rules' wording, and the totals.
 - That a kill, a power cut or a failing disk leaves the old archive or the pruned one.
-- That mail that's delivered under the dot-lock isn't lost, at any point of a run.
+- That mail that's delivered under the dot-lock isn't lost, at any point of a run. That releasing the lock
+  removes it for good, unless the disk fails or another's lock has taken its place.
 - Two runs at once, and mail that's delivered or flagged during a run: that the last look, which is made
   before every swap, notices the change, and that the lock is on the archive and lasts until the swap is
   done.

@@ -191,6 +191,10 @@ fn Archive.lock_if_unchanged(self) -> io.File {
     last file_details.metadata_of<io.File>(_) returned now and now.changed == @changed_at
   }
 
+  // The archive is opened only to be locked.
+  claim before io.open_to_write(path, create, _) { path == @path and not create }
+  claim never uses files except [files.read, io.open_to_write, Disk.lock]
+
   // This can't be asked of a link.
   if io.is_open_for_writing(system.any_path(io.real_path(@path))) == true { fail InUse {} }
 
@@ -210,8 +214,22 @@ fn Archive.lock_if_unchanged(self) -> io.File {
 // that no other file can be given its identity.
 type DotLock { path: Path, file: io.File }
 
+// Whether `lock` is the dot-lock of the file that `archive` leads to.
+spec fn is_dot_lock(lock: Path, archive: Path) -> Bool {
+  any io.real_path(link) returned real {
+    link == archive and lock == system.any_path("{real}.lock")
+  }
+}
+
 // Fails if the lock exists, however old it is.
 fn DotLock.create(archive: Path) -> DotLock {
+  claim before io.create_new(path, _) { is_dot_lock(path, archive) }
+  claim if succeeds {
+    last io.create_new(path, _) returned _ and result.path == path
+  }
+
+  claim never uses files except [files.read, io.create_new]
+
   path = system.any_path("{io.real_path(archive)}.lock")
   file = io.create_new(path, replacing: none) catch io.Error { reason: :exists, .. } {
     fail DotLocked { lock: path }
@@ -222,18 +240,12 @@ fn DotLock.create(archive: Path) -> DotLock {
 
 // If someone has taken this lock for a stale one and replaced it, theirs is left alone.
 fn DotLock.release(take self) {
+  claim before io.remove(path, _) { path == @path }
+  claim never uses files except [files.read, io.remove]
+
   is_ours = io.stat(@path) is some(found) and found.is_same_file(@file.stat())
   _ = take @file
   if is_ours { io.remove(@path) }
-}
-
-// Whether the run has created the dot-lock of the file that `archive` leads to, and still has it.
-spec fn holds_dot_lock(archive: Path) -> Bool {
-  io.remove never called and any io.create_new(lock, _) returned _ {
-    any io.real_path(link) returned real {
-      link == archive and lock == system.any_path("{real}.lock")
-    }
-  }
 }
 
 // Writes the kept messages to a hidden file beside the archive, which takes the archive's place
@@ -265,12 +277,21 @@ pub fn Archive.replace(self, verdicts: [Verdict]) {
   claim before Disk.publish(_, _, _) { Archive.lock_if_unchanged returned _ }
 
   // No delivery that honors the dot-lock can come between the last look and the swap.
-  claim before Archive.lock_if_unchanged(_) { holds_dot_lock(@path) }
+  claim before Archive.lock_if_unchanged(_) {
+    any io.create_new(lock, _) returned _ { is_dot_lock(lock, @path) }
+  }
+
   claim before Disk.publish(_, _, _) { io.remove never called }
 
   // That lock holds up mail, so it isn't taken until the copy is synced, and is always released.
   claim before DotLock.create(_) { file_changes.Writer.sync returned _ }
   claim after DotLock.create(_) returned _ { DotLock.release called }
+
+  // Besides the archive and its copy, the only file that's made or removed is the run's own lock.
+  claim before DotLock.create(archive) { archive == @path and DotLock.create never called }
+  claim before DotLock.release(held) {
+    any DotLock.create(_) returned created { held.path == created.path }
+  }
 
   // If anything is dropped, success means that the archive was replaced.
   claim before file_changes.save_by_writer(path, durable, _) {

@@ -1,3 +1,4 @@
+import file_trees
 import system { FakeDisk }
 import ./helpers { stored }
 
@@ -74,4 +75,55 @@ test "a program that has the archive locked, or open for writing, stops the swap
 
   expect Archive.read("mail").replace(verdicts) fails InUse {}
   expect Fs.files.keys() == ["mail"] and Fs.files["mail"] == original()
+}
+
+test "a power cut after a run doesn't bring its dot-lock back" {
+  Archive.read("mail").replace(verdicts)
+  Disk.restart(each(0..10))
+  expect Fs.files.keys() == ["mail"] and Fs.files["mail"] == concat([kept(), kept()])
+}
+
+test "whatever has the lock's name stops the swap, and is left alone" {
+  match each("file", "folder", "link") {
+    "file" => io.save("mail.lock", "0\n")
+    "folder" => io.make_folders("mail.lock")
+    else => file_details.make_symlink("nowhere", "mail.lock")
+  }
+
+  expect Archive.read("mail").replace(verdicts) fails DotLocked { .. }
+  expect io.list_names(".") == ["mail", "mail.lock"] and Fs.files["mail"] == original()
+}
+
+test "a lock that has replaced the run's own isn't removed" {
+  lock = DotLock.create("mail")
+  io.remove("mail.lock")
+  io.save_new("mail.lock", "0\n")
+
+  lock.release()
+  expect Fs.files["mail.lock"] == "0\n".bytes
+}
+
+test "whichever call fails, no other file changes, and a lock that is left is named" {
+  neighbors = ["link.lock", "mail.bak", "other", "other.lock"]
+  for name in neighbors { io.save("./{name}", name) }
+  file_details.make_symlink("mail", "link")
+  names = io.list_names(".")
+  archive = Archive.read("link")
+
+  call = each(0..=60)
+  Fs.failing_calls = [call]
+  var failure = ""
+  archive.replace(verdicts) catch e { failure = "{e}" }
+  if call == 60 { expect not Fs.failing_calls.is_empty() }  // So no call was left out.
+  Fs.failing_calls = []
+
+  if io.exists("mail.lock") {
+    expect failure.contains("mail.lock")
+    io.remove("mail.lock")
+  }
+
+  // A failing disk can leave the hidden copy, for the next run to remove.
+  expect io.list_names(".").filter(name => not file_trees.is_unfinished(name)) == names
+  for name in neighbors { expect Fs.files[name] == name.bytes }
+  expect Fs.files["mail"] == original() or Fs.files["mail"] == concat([kept(), kept()])
 }

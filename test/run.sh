@@ -22,6 +22,17 @@ test -L link
 test "$(ls -l store/mail | cut -c 1-10)" = -rw-r-----
 test "$(ls -A store)" = mail
 
+# The dot-lock is the real file's, and is left alone however old it is.
+cp original store/mail
+touch -t 200001010000 store/mail.lock
+code=0
+"$PROGRAM" link --days 1 --weeks 1 --months 1 2> said || code=$?
+test "$code" = 3
+grep -q store/mail.lock said
+cmp original store/mail
+rm store/mail.lock
+test "$(ls -A store)" = mail
+
 # It gives way to a mail program that holds an fcntl lock.
 cp original store/mail
 python3 - <<'PYTHON'
