@@ -555,3 +555,19 @@ test "mail that's delivered under the dot-lock isn't lost, whenever it arrives" 
     }
   })
 }
+
+test "mail that's flagged in Evolution is kept" with scenarios {
+  contents = [
+    stored("2020-03-02 08:00:00", "First", "X-Evolution: 00000001-0010\n"),
+    stored("2020-03-10 09:00:00", "Contract", "X-Evolution: 00000002-0018\n"),
+    stored("2020-03-20 09:00:00", "Lunch", "X-Evolution: 00000008-0010\n"),
+    stored("2020-03-21 09:00:00", "Lease", "X-Evolution: 00000009-000c; flags=follow-up\n"),
+  ]
+
+  with_archive(contents.join(""), () => {
+    expect run_command("mail {century} -n") == CommandResult {
+      stdout: "3\tone per month\t2020-03-20T09:00:00Z\tann@example.com\tLunch\n",
+      stderr: "would keep 3 messages and drop 1\n",
+    }
+  })
+}
