@@ -42,13 +42,22 @@ spec fn lists_star(labels: [u8]) -> Bool {
   labels.parts(',').any(label => label.trim() == "Starred")
 }
 
-// Whether a field is one of the three flags. This leaves out a label that has to be decoded.
+// The number in an X-Evolution field, which comes after the last dash that's before any semicolon.
+// It's 0 if there's none.
+spec fn evolution_number(value: [u8]) -> Int {
+  written = value.cut(';').0.cut_last('-').1 else return 0
+  digits = written.trim()
+  if digits.all(digit => digit_of(digit) < 16) { value_of_digits(digits, 16) } else { 0 }
+}
+
+// Whether a field is one of the four flags. This leaves out a label that has to be decoded.
 spec fn shows_flag(field: [u8]) -> Bool {
   value = field.cut(':').1 else return false
   (is_named(field, "X-Status") and value.has('F'))
     or (is_named(field, "X-Mozilla-Status")
       and value.trim().parse_digits(16) is some(bits)
       and bits % 8 >= 4)
+    or (is_named(field, "X-Evolution") and evolution_number(value) % 16 >= 8)
     or (is_named(field, "X-Gmail-Labels") and lists_star(value))
 }
 

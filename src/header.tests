@@ -58,3 +58,24 @@ test "agrees with the library on a well-formed header" (lines: List<Line>, has_c
   var message = mbox.Message { bytes: copy bytes.bytes }
   expect is_flagged(bytes) == message.take_flags().standard.has(:flagged)
 }
+
+// Writes X-Evolution in each way that it may be, with 8s and dashes on both sides of its number.
+fn evolution_field(id: u32, bits: u16) -> Text {
+  name = each("X-Evolution: ", "x-evolution :\r\n\t")
+  identifier = each("", "8-8-") + Int(id).hex(8)
+  digits = Int(bits).hex(4)
+  number = each(digits, digits.upper_ascii(), "f".repeat(20) + digits)
+  rest = each("", "; flags=follow-up", " ;\n tags=a-8", "; tags=a-2;b-0")
+  "{name}{identifier}-{number}{rest}{each("\n", "\r\n")}"
+}
+
+test "X-Evolution is a flag just when its number has bit 0x8" (id: u32, bits: u16) {
+  header = "X-Evolution: 1-0010\n{evolution_field(id, bits)}X-Evolution: 1-0000\n\n"
+  expect is_flagged(header) == ((bits & 0x8) != 0)
+}
+
+test "an X-Evolution field with no number is no flag" {
+  value = each("", "00000008", "8-", "8-x8", "8-0x8", "8; tags=a-8")
+  expect not is_flagged("X-Evolution: {value}\n\n")
+  expect not is_flagged("X-Evolution-Source: 1-0008\n\n")
+}
