@@ -1,8 +1,8 @@
 # Notes
 
 ## Open questions
-- **Which mail readers' flags count?** Here it's the three under Other rules. A message is dropped like
-  any other if its only flag is in another field, such as X-Evolution, or is a Gmail label that isn't in
+- **Which mail readers' flags count?** Here it's the four under Other rules. A message is dropped like
+  any other if its only flag is in another field, or is a Gmail label that isn't in
   English, such as `Markiert`. A sample from the reader in use would settle it.
 - **May a message that's marked as deleted stand for its day, week or month?** Here it may. Its rivals
   are dropped, so the period has nothing left once the mail reader removes it. The alternative is to
@@ -47,8 +47,9 @@
    disk leaves that lock behind.
 
 ## Other rules
-- A message is flagged if X-Status has an F, X-Mozilla-Status has Thunderbird's star, or
-  X-Gmail-Labels has `Starred`. If a field is repeated, any of them counts.
+- A message is flagged if X-Status has an F, X-Mozilla-Status has Thunderbird's star, X-Evolution's
+  number has bit 0x8, or X-Gmail-Labels has `Starred`. If a field is repeated, any of them counts.
+- X-Evolution's number is in hexadecimal, and comes after the last dash that's before any semicolon.
 - A From line's date is in UTC unless it has a numeric offset. One that can't be read, as with a zone
   name such as PST, is no receipt time. Nor is a placeholder: any date before 1971, or git's.
 - The weekly and the monthly tier usually begin partway through a week or a month. That part counts

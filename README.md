@@ -2,8 +2,9 @@
 
 Trims an mbox archive without losing its history. It keeps all recent mail, then the earliest message
 of each day, then of each week, then of each month, and drops the rest. Messages that are flagged in
-X-Status, or starred in Thunderbird or an English Gmail export, are always kept. So are messages with
-no receipt time, and those whose start or end is in doubt, which are reported on standard error.
+X-Status or in Evolution, or starred in Thunderbird or an English Gmail export, are always kept. So are
+messages with no receipt time, and those whose start or end is in doubt, which are reported on standard
+error.
 
     stet build -o tmp/prune-mail
     tmp/prune-mail archive.mbox --days 60 --weeks 26 --months 120 --dry-run
@@ -52,7 +53,7 @@ The proofs begin with the messages and From-line dates that extra/mbox reads, an
 that write and print. They rely on the standard library, and cover the years 0 to 9999.
 
 **What's never dropped**
-- A message with one of those three flags in any field of its header, whatever else the header holds.
+- A message with one of those four flags in any field of its header, whatever else the header holds.
   This leaves out a Gmail star that shows only once the labels are decoded.
 - A message with a line inside it that begins with "From ", and a field (`Name:`) in the paragraph
   below that. It may hold a second message, so it's reported.

@@ -155,7 +155,19 @@ fn has_star(labels: [u8]) -> Bool {
   labels.split(',').any(label => label.trim() == "Starred")
 }
 
+// Returns the low four bits of the number in an X-Evolution value, such as "0000002a-0018; tags=x",
+// or 0 if it has none. They're all in the last digit, so the number may be of any length.
+fn evolution_bits(value: [u8]) -> Int {
+  claim result == evolution_number(value) % 16
+
+  written = value.cut(';').0.cut_last('-').1 else return 0
+  digits = written.trim()
+  if digits.any(digit => digit.to_digit(16) is none) { return 0 }
+  digits.last()?.to_digit(16) else 0
+}
+
 const thunderbird_star = 4
+const evolution_flag = 8
 
 pub fn is_flag(field: [u8]) -> Bool {
   claim if shows_flag(field) { result }
@@ -164,6 +176,10 @@ pub fn is_flag(field: [u8]) -> Bool {
   if value_of(field, "X-Status") is some(letters) { return letters.has('F') }
   if value_of(field, "X-Mozilla-Status") is some(digits) {
     return digits.trim().parse_digits(16) is some(bits) and (bits & thunderbird_star) != 0
+  }
+
+  if value_of(field, "X-Evolution") is some(value) {
+    return (evolution_bits(value) & evolution_flag) != 0
   }
 
   // Gmail's export writes a flag as a label, and encodes the list if it isn't all ASCII.
