@@ -571,3 +571,62 @@ test "mail that's flagged in Evolution is kept" with scenarios {
     }
   })
 }
+
+test "a month whose earliest message is deleted keeps its earliest other one too" with scenarios {
+  contents = [
+    stored("2020-03-02 08:00:00", "Spam", "X-Mozilla-Status: 0009\n"),
+    stored("2020-03-03 08:00:00", "More spam", "X-Mozilla-Status: 0008\n"),
+    stored("2020-03-10 09:00:00", "Contract", "X-Mozilla-Status: 0001\n"),
+    stored("2020-03-20 09:00:00", "Note"),
+    stored("2020-04-06 09:00:00", "Rent"),
+    stored("2020-04-07 09:00:00", "Advert", "X-Status: D\n"),
+    stored("2020-04-08 09:00:00", "Minutes"),
+  ]
+
+  with_archive(contents.join(""), () => {
+    expect run_command("mail {century} -n").stdout == """
+      2\tone per month\t2020-03-03T08:00:00Z\tann@example.com\tMore spam
+      4\tone per month\t2020-03-20T09:00:00Z\tann@example.com\tNote
+      6\tone per month\t2020-04-07T09:00:00Z\tann@example.com\tAdvert
+      7\tone per month\t2020-04-08T09:00:00Z\tann@example.com\tMinutes
+
+      """
+  })
+}
+
+test "so does a week, and a month that begins in it, if the earliest is deleted" with scenarios {
+  contents = [
+    stored("2020-03-30 08:00:00", "Monday", "X-Status: D\n"),
+    stored("2020-03-31 08:00:00", "Tuesday"),
+    stored("2020-03-31 09:00:00", "Tuesday again"),
+    stored("2020-04-01 08:00:00", "Wednesday", "X-Evolution: 00000004-0012\n"),
+    stored("2020-04-02 08:00:00", "Thursday"),
+    stored("2020-04-03 08:00:00", "Friday"),
+  ]
+
+  with_archive(contents.join(""), () => {
+    expect run_command("mail --days 7 --weeks 2000 --months 12 -n").stdout == """
+      3\tone per week\t2020-03-31T09:00:00Z\tann@example.com\tTuesday again
+      6\tone per week\t2020-04-03T08:00:00Z\tann@example.com\tFriday
+
+      """
+  })
+}
+
+test "so does a day, where a tie goes to the first in the file that isn't deleted" with scenarios {
+  contents = [
+    stored("2020-03-02 08:00:00", "Flagged and deleted", "X-Status: FD\n"),
+    stored("2020-03-02 08:00:00", "First tie"),
+    stored("2020-03-02 08:00:00", "Second tie"),
+    stored("2020-03-03 10:00:00", "Later", "X-Status: D\n"),
+    stored("2020-03-03 09:00:00", "Earlier", "X-Status: A\nX-Status: D\n"),
+  ]
+
+  with_archive(contents.join(""), () => {
+    expect run_command("mail --days 20000 --weeks 0 --months 0 -n").stdout == """
+      3\tone per day\t2020-03-02T08:00:00Z\tann@example.com\tSecond tie
+      4\tone per day\t2020-03-03T10:00:00Z\tann@example.com\tLater
+
+      """
+  })
+}
