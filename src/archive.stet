@@ -41,6 +41,7 @@ spec fn cuts_no_message(entries: [Entry]) -> Bool {
 // Whether an entry has this summary, or differs from it only by being kept and reported.
 spec fn stands_for(entry: Entry, summary: Summary) -> Bool {
   entry.summary.mail.received_at == summary.mail.received_at
+    and entry.summary.mail.is_deleted == summary.mail.is_deleted
     and (entry.summary == summary
       or (entry.summary.mail.is_protected and entry.summary.doubt is not none))
 }

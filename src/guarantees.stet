@@ -60,6 +60,28 @@ pub proof fn no_period_loses_its_earliest(
   prove is_earliest(mails, earliest, period)
 }
 
+// If a moment is in a tier, then that day, week or month keeps its earliest message that isn't
+// marked deleted, even one that came after the tier's part of the week or month.
+pub proof fn compacting_empties_no_period(
+  mails: [Mail],
+  policy: Policy,
+  now: Moment,
+  moment: Moment,
+  period: Period,
+  earliest: Int,
+) {
+  require is_in_range(now), is_in_range(moment), has_dates_in_range(mails)
+  require keeps_one_per(calendar.tier(policy, date_of(now), date_of(moment)), period)
+  require is_from(mails, earliest, period, moment), not mails[earliest].is_deleted
+  require every other in 0..mails.size {
+    if is_from(mails, other, period, moment) and not mails[other].is_deleted {
+      is_no_later(mails, earliest, other)
+    }
+  }
+
+  claim judge(mails, Schedule.new(policy, now))[earliest] == :keep
+}
+
 // Whether `part` is some of `mails`, in the same order. `places` says where each of them is.
 spec fn is_part_of(part: [Mail], mails: [Mail], places: [Int]) -> Bool {
   places.size == part.size

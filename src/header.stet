@@ -83,6 +83,24 @@ pub spec fn may_have_flag(bytes: [u8]) -> Bool {
   }
 }
 
+spec fn shows_deletion(field: [u8]) -> Bool {
+  value = field.cut(':').1 else return false
+  (is_named(field, "X-Status") and value.has('D'))
+    or (is_named(field, "X-Mozilla-Status")
+      and value.trim().parse_digits(16) is some(bits)
+      and bits % 16 >= 8)
+    or (is_named(field, "X-Evolution") and evolution_number(value) % 4 >= 2)
+}
+
+// Whether any field of a message's header marks it as deleted.
+pub spec fn has_deletion_mark(bytes: [u8]) -> Bool {
+  any start in 0..bytes.size {
+    any end in 0..=bytes.size {
+      is_field_at(bytes, start, end) and shows_deletion(bytes[start..end])
+    }
+  }
+}
+
 pub fn starts_with_empty_line(bytes: [u8]) -> Bool { bytes is ['\n', ..] | ['\r', '\n', ..] }
 
 pub fn line_end(bytes: [u8], start: Size) -> Size {

@@ -54,6 +54,11 @@ pub fn summarize(message: mbox.Message, is_first: Bool) -> Summary {
     header.may_have_flag(message.bytes) or result.doubt is not none
   }
 
+  // A message that competes counts as deleted just when it's marked so.
+  claim if result.mail.received_at is not none {
+    result.mail.is_deleted == header.has_deletion_mark(message.bytes)
+  }
+
   // Whatever is reported as kept is protected.
   claim if result.doubt is not none { result.mail.is_protected }
 

@@ -92,3 +92,20 @@ test "folder data is reported only if it may hide a message" {
   expect summary_of(text).doubt is none
   expect summary_of("{text}From root\nSubject: Hidden\n\n").doubt == :may_hide_another
 }
+
+test "a message is marked deleted by any of three fields, however often they're repeated" {
+  (field, is_mark) = each(
+    ("X-Status: D", true),
+    ("x-status :AFD", true),
+    ("X-Status: AFT", false),
+    ("Status: D", false),
+    ("X-Mozilla-Status:\r\n 0008\r", true),
+    ("X-Mozilla-Status: fff7", false),
+    ("X-Mozilla-Status2: 00000008", false),
+    ("X-Evolution: 00000004-0012; tags=a-0", true),
+    ("X-Evolution: 00000002-fffd; tags=a-2", false),
+    ("\nX-Status: D", false),
+  )
+  others = "X-Status: A\nX-Mozilla-Status: 0001\nbroken\nX-Evolution: 1-0010\n"
+  expect summary_of("{separator}\n{others}{field}\n{others}\n").mail.is_deleted == is_mark
+}

@@ -2,8 +2,8 @@
 import ./schedule { Period, Schedule }
 
 // What the decision needs to know about a message. It's protected if it's flagged, or if
-// there's doubt about what it holds.
-pub data Mail { received_at: Moment?, is_protected: Bool = false }
+// there's doubt about what it holds. If it's marked deleted, a mail reader may remove it any day.
+pub data Mail { received_at: Moment?, is_protected: Bool = false, is_deleted: Bool = false }
 
 // The rules that can drop a message.
 pub table Rule | text: Str {

@@ -56,10 +56,11 @@ fn SmallPolicy.policy(self) -> Policy {
 
 // Only two times of day are used, so that ties are common.
 type HalfDays = Int where -4 <= it <= 300
-data Sample { age: HalfDays?, is_protected: Bool }
+data Sample { age: HalfDays?, is_protected: Bool, is_deleted: Bool }
 
 fn Sample.mail(self) -> Mail {
-  Mail { received_at: @age.map(age => at(tonight) - 12h * age), is_protected: @is_protected }
+  received_at = @age.map(age => at(tonight) - 12h * age)
+  Mail { received_at, is_protected: @is_protected, is_deleted: @is_deleted }
 }
 
 fn survivors(mails: [Mail], policy: Policy, now: Moment) -> List<Mail> {
@@ -120,8 +121,10 @@ fn model_calendar(policy: Policy, now: Moment) -> Map<Text, Rule?> {
   rules
 }
 
+// A deleted message has to be the earliest of all. Any other only has to beat those like it.
 fn model_wins(mails: [Mail], index: Int, moment: Moment, rule: Rule) -> Bool {
   for other, mail in mails {
+    if mail.is_deleted and not mails[index].is_deleted { continue }
     rival = mail.received_at else continue
     if label(rival, rule) == label(moment, rule) and (rival, other) < (moment, index) {
       return false
@@ -151,6 +154,28 @@ test "matches a slow model" (samples: List<Sample>, small: SmallPolicy) {
 }
 
 test "matches the model on two messages a day, for a month of nights" {
-  mails = List.filled_by(200, age => Sample { age, is_protected: false }.mail())
+  deleted_of_seven = each(0, 1, 4, 6)
+  mails = List.filled_by(200, age => {
+    Sample { age, is_protected: false, is_deleted: age % 7 < deleted_of_seven }.mail()
+  })
+
   expect_model_agrees(mails, usual, at(tonight) + 24h * each(0..31))
+}
+
+test "marks cost no message that would be kept without them, or after compacting" (
+  samples: List<Sample>,
+  small: SmallPolicy,
+) {
+  mails = samples.map(sample => sample.mail())
+  kept = survivors(mails, small.policy(), at(tonight))
+
+  compacted = mails.filter(mail => not mail.is_deleted)
+  expect kept.filter(mail => not mail.is_deleted)
+    == survivors(compacted, small.policy(), at(tonight))
+
+  schedule = Schedule(small.policy(), at(tonight))
+  verdicts = judge(mails, schedule)
+  for index, verdict in judge(mails.map(mail => Mail { ..mail, is_deleted: false }), schedule) {
+    if verdict == :keep { expect verdicts[index] == :keep }
+  }
 }
