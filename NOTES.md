@@ -4,9 +4,6 @@
 - **Which mail readers' flags count?** Here it's the four under Other rules. A message is dropped like
   any other if its only flag is in another field, or is a Gmail label that isn't in
   English, such as `Markiert`. A sample from the reader in use would settle it.
-- **May a message that's marked as deleted stand for its day, week or month?** Here it may. Its rivals
-  are dropped, so the period has nothing left once the mail reader removes it. The alternative is to
-  keep the earliest undeleted message too.
 - **How long is the recent window?** SPEC.md has four tiers, but only three numbers. Here `--days`
   counts the days that keep one message each, and the window has an option of its own, `--recent`,
   which is 30 days unless it's given.
@@ -35,8 +32,8 @@
 ## Rules that must always hold
 1. A message that I flagged is never dropped. Nor is a recent one, or one with no receipt time,
    which I'm told about.
-2. Each day, week and month that I asked to keep still has its earliest message, and the first in
-   the file wins a tie. The rest are dropped.
+2. Each day, week and month that I asked to keep still has its earliest message, and its earliest
+   that isn't marked deleted. The first in the file wins a tie. The rest are dropped.
 3. Pruning every night costs me no message that pruning once, on the last night, would have kept.
 4. The messages that are kept stay in their order, byte for byte.
 5. A dry run changes nothing, and lists just what a real run would drop, each with its rule.
@@ -49,6 +46,9 @@
 ## Other rules
 - A message is flagged if X-Status has an F, X-Mozilla-Status has Thunderbird's star, X-Evolution's
   number has bit 0x8, or X-Gmail-Labels has `Starred`. If a field is repeated, any of them counts.
+- A message is marked deleted if X-Status has a D, X-Mozilla-Status has bit 0x8, or X-Evolution's number
+  has bit 0x2. If a field is repeated, any of them counts. The mark never drops a message that's flagged,
+  recent or the earliest of all.
 - X-Evolution's number is in hexadecimal, and comes after the last dash that's before any semicolon.
 - A From line's date is in UTC unless it has a numeric offset. One that can't be read, as with a zone
   name such as PST, is no receipt time. Nor is a placeholder: any date before 1971, or git's.

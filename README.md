@@ -20,6 +20,10 @@ error.
 Days are in UTC, and weeks begin on Monday. A week that spans two months also keeps the new month's
 earliest message, since the monthly tier will need it.
 
+If the earliest message of a day, week or month is marked deleted, the earliest one that isn't is kept
+too, so compacting the folder doesn't empty that period. The marks are a D in X-Status, and those of
+Thunderbird and Evolution. Deleting a message after its rivals were dropped doesn't bring them back.
+
 `--dry-run` (or `-n`) changes nothing. It prints a line for each message that would be dropped, with
 tabs between its number in the file, the rule, the receipt time, the sender and the subject:
 
@@ -65,16 +69,20 @@ that write and print. They rely on the standard library, and cover the years 0 t
 **The schedule**
 - By the standard library's calendar, each tier covers just the days, weeks or months that the options
   ask for, and two messages compete only if they share that day, week or month.
-- The earliest message of each is kept, and the first in the file wins a tie. If there's a monthly
-  tier, a month's earliest isn't dropped on its way there. Any other message is dropped by the rule of
-  its tier, unless it's recent, has no time, is reported, or has a flag or Gmail labels.
+- The earliest message of each is kept, and so is the earliest that isn't marked deleted. The first in
+  the file wins a tie. If there's a monthly tier, neither of a month's is dropped on its way there. Any
+  other message is dropped by the rule of its tier, unless it's recent, has no time, is reported, or has
+  a flag or Gmail labels.
+- A message with a receipt time counts as deleted just when some field of its header has one of the
+  three marks.
 - If pruning once on the last night would keep a message, so does each earlier run with the same
-  options. That takes each message's time, and whether it's flagged or in doubt, to be the same on each
-  night.
+  options. That takes each message's time, and whether it's flagged, marked deleted or in doubt, to be
+  the same on each night.
 - A folder's own data, as extra/mbox tells it, takes no message's place.
 
 **What a run does**
-- It reads the archive until extra/mbox has no more messages, and judges each by its own time and flag.
+- It reads the archive until extra/mbox has no more messages, and judges each by its own time, flag
+  and mark.
 - A real run adds the stored bytes of each kept message to the copy, once and in order, and nothing
   else. The messages' places in the file leave no gap and don't overlap.
 - There's at most one swap. It comes only after that copy is complete and synced, and after the archive

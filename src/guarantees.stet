@@ -2,7 +2,7 @@
 // verdicts.
 import time { date_of }
 import ./calendar { is_in_range }
-import ./retention { Mail, is_earliest, is_no_later, judge }
+import ./retention { Mail, Rivals, is_earliest, is_no_later, is_winner, judge }
 import ./schedule { Period, Policy, Schedule, Tier }
 
 spec fn has_dates_in_range(mails: [Mail]) -> Bool {
@@ -44,8 +44,30 @@ pub proof fn no_period_loses_its_earliest(
 
   first = mails[earliest].received_at else return
   calendar.tiers_follow_the_calendar(policy, now, moment)
-  calendar.numbers_follow_the_calendar(period, first, moment)
   calendar.period_starts_in_tier(policy, now, period, first, moment)
+  earliest_by_the_calendar(mails, earliest, :every_message, period, moment)
+}
+
+// What's earliest by the calendar is earliest by the schedule's own numbers.
+proof fn earliest_by_the_calendar(
+  mails: [Mail],
+  earliest: Int,
+  rivals: Rivals,
+  period: Period,
+  moment: Moment,
+) {
+  require is_in_range(moment), has_dates_in_range(mails)
+  require is_from(mails, earliest, period, moment), rivals.include(mails[earliest])
+  require every other in 0..mails.size {
+    if is_from(mails, other, period, moment) and rivals.include(mails[other]) {
+      is_no_later(mails, earliest, other)
+    }
+  }
+
+  claim is_earliest(mails, earliest, rivals, period)
+
+  first = mails[earliest].received_at else return
+  calendar.numbers_follow_the_calendar(period, first, moment)
   prove every other in 0..mails.size {
     if mails[other].received_at is some(rival)
         and period.number_of(rival) == period.number_of(first) {
@@ -56,8 +78,6 @@ pub proof fn no_period_loses_its_earliest(
       calendar.numbers_follow_the_calendar(period, rival, moment)
     }
   }
-
-  prove is_earliest(mails, earliest, period)
 }
 
 // If a moment is in a tier, then that day, week or month keeps its earliest message that isn't
@@ -80,6 +100,17 @@ pub proof fn compacting_empties_no_period(
   }
 
   claim judge(mails, Schedule.new(policy, now))[earliest] == :keep
+
+  first = mails[earliest].received_at else return
+  calendar.tiers_follow_the_calendar(policy, now, moment)
+  if first <= moment {
+    calendar.period_starts_in_tier(policy, now, period, first, moment)
+  }
+
+  earliest_by_the_calendar(mails, earliest, :undeleted, period, moment)
+
+  // If it came after `moment`, it may still be in a newer tier.
+  retention.wins_its_day(mails, earliest, period)
 }
 
 // Whether `part` is some of `mails`, in the same order. `places` says where each of them is.
@@ -115,18 +146,18 @@ pub proof fn nightly_runs_cost_nothing(
   schedule.tiers_only_move_forward(policy, night, last_night)
 
   // With fewer rivals, it still won each period that it wins on the last night.
-  prove every period: Period {
-    if is_earliest(mails, places[index], period) { is_earliest(part, index, period) }
+  prove every rivals: Rivals {
+    every period: Period {
+      if is_earliest(mails, places[index], rivals, period) {
+        is_earliest(part, index, rivals, period)
+      }
+    }
   }
 
-  // And the earliest of a week or a month gets through the daily tier.
+  // And the winner of a week or a month gets through the daily tier.
   prove every period: Period {
-    if is_earliest(part, index, period) { is_earliest(part, index, :day) }
+    if is_winner(part, index, period) { is_winner(part, index, :day) }
   } by {
-    wins_its_day(part, index, period)
+    retention.wins_its_day(part, index, period)
   }
-}
-
-proof fn wins_its_day(mails: [Mail], index: Int, period: Period) {
-  claim if is_earliest(mails, index, period) { is_earliest(mails, index, :day) }
 }

@@ -149,10 +149,10 @@ pub fn fields(bytes: [u8]) -> List<[u8]> {
   found
 }
 
-// Returns the field's value, if it has this name. Old mail may have spaces before the colon.
-fn value_of(field: [u8], name: Str) -> [u8]? {
+// Returns a field's name and its value. Old mail may have spaces before the colon.
+fn split_field(field: [u8]) -> ([u8], [u8])? {
   (written, value) = field.cut(':')
-  if written.trim_end().equals_no_case_ascii(name) { value } else { none }
+  (written.trim_end(), try value)
 }
 
 fn decode(value: [u8]) -> Text {
@@ -161,7 +161,8 @@ fn decode(value: [u8]) -> Text {
 
 pub fn subject(fields: [[u8]]) -> Text {
   for field in fields {
-    if value_of(field, "Subject") is some(value) { return decode(value) }
+    (name, value) = split_field(field) else continue
+    if name.equals_no_case_ascii("Subject") { return decode(value) }
   }
 
   ""
@@ -185,22 +186,36 @@ fn evolution_bits(value: [u8]) -> Int {
 }
 
 const thunderbird_star = 4
+const thunderbird_deleted = 8
+const evolution_deleted = 2
 const evolution_flag = 8
 
 pub fn is_flag(field: [u8]) -> Bool {
   claim if shows_flag(field) { result }
   claim if result { may_show_flag(field) }
 
-  if value_of(field, "X-Status") is some(letters) { return letters.has('F') }
-  if value_of(field, "X-Mozilla-Status") is some(digits) {
-    return digits.trim().parse_digits(16) is some(bits) and (bits & thunderbird_star) != 0
+  (name, value) = split_field(field) else return false
+  if name.equals_no_case_ascii("X-Status") { return value.has('F') }
+  if name.equals_no_case_ascii("X-Mozilla-Status") {
+    return value.trim().parse_digits(16) is some(bits) and (bits & thunderbird_star) != 0
   }
 
-  if value_of(field, "X-Evolution") is some(value) {
+  if name.equals_no_case_ascii("X-Evolution") {
     return (evolution_bits(value) & evolution_flag) != 0
   }
 
   // Gmail's export writes a flag as a label, and encodes the list if it isn't all ASCII.
-  labels = value_of(field, "X-Gmail-Labels") else return false
-  has_star(labels) or has_star(decode(labels))
+  name.equals_no_case_ascii("X-Gmail-Labels") and (has_star(value) or has_star(decode(value)))
+}
+
+pub fn marks_deleted(field: [u8]) -> Bool {
+  claim result == shows_deletion(field)
+
+  (name, value) = split_field(field) else return false
+  if name.equals_no_case_ascii("X-Status") { return value.has('D') }
+  if name.equals_no_case_ascii("X-Mozilla-Status") {
+    return value.trim().parse_digits(16) is some(bits) and (bits & thunderbird_deleted) != 0
+  }
+
+  name.equals_no_case_ascii("X-Evolution") and (evolution_bits(value) & evolution_deleted) != 0
 }

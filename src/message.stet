@@ -96,5 +96,6 @@ pub fn summarize(message: mbox.Message, is_first: Bool) -> Summary {
   }
 
   is_protected = fields.any(field => header.is_flag(field)) or doubt is not none
-  Summary { mail: Mail { received_at, is_protected }, doubt, sender, subject }
+  is_deleted = fields.any(field => header.marks_deleted(field))
+  Summary { mail: Mail { received_at, is_protected, is_deleted }, doubt, sender, subject }
 }

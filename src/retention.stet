@@ -20,9 +20,16 @@ pub spec fn kept_indexes(verdicts: [Verdict]) -> [Int] {
   range_list(0, verdicts.size).filter(index => verdicts.get(index) == :keep)
 }
 
-// Whether the message at `index` was received in the period with this number.
-spec fn is_in(mails: [Mail], index: Int, period: Period, number: Int) -> Bool {
+// Each period keeps the earliest of all its messages, and the earliest that isn't marked deleted.
+// Usually they're the same one.
+pub type Rivals = every_message | undeleted
+
+pub fn Rivals.include(self, mail: Mail) -> Bool { self == :every_message or not mail.is_deleted }
+
+// Whether the message at `index` is one of the rivals in the period with this number.
+spec fn is_in(mails: [Mail], index: Int, rivals: Rivals, period: Period, number: Int) -> Bool {
   0 <= index < mails.size
+    and rivals.include(mails[index])
     and mails[index].received_at is some(moment)
     and period.number_of(moment) == number
 }
@@ -36,23 +43,36 @@ pub spec fn is_no_later(mails: [Mail], a: Int, b: Int) -> Bool {
     and (first < second or (first == second and a <= b))
 }
 
-// Whether no other message of its day, week or month comes before the one at `index`.
-pub spec fn is_earliest(mails: [Mail], index: Int, period: Period) -> Bool {
+// Whether the message at `index` is one of the rivals in its day, week or month, and no other comes
+// before it.
+pub spec fn is_earliest(mails: [Mail], index: Int, rivals: Rivals, period: Period) -> Bool {
   0 <= index < mails.size
+    and rivals.include(mails[index])
     and mails[index].received_at is some(moment)
     and every other in 0..mails.size {
-      if is_in(mails, other, period, period.number_of(moment)) { is_no_later(mails, index, other) }
+      if is_in(mails, other, rivals, period, period.number_of(moment)) {
+        is_no_later(mails, index, other)
+      }
     }
+}
+
+// Whether the message at `index` is one that its day, week or month keeps.
+pub spec fn is_winner(mails: [Mail], index: Int, period: Period) -> Bool {
+  is_earliest(mails, index, :every_message, period) or is_earliest(mails, index, :undeleted, period)
+}
+
+pub proof fn wins_its_day(mails: [Mail], index: Int, period: Period) {
+  claim if is_winner(mails, index, period) { is_winner(mails, index, :day) }
 }
 
 // The position and the receipt time of a period's earliest message.
 type Winner { index: Size, received_at: Moment }
 
-// Returns the earliest message of each period that has mail, by the period's number.
-fn find_winners(mails: [Mail], period: Period) -> Map<Int, Winner> {
-  claim every number, winner in result { is_in(mails, winner.index, period, number) }
+// Returns the earliest rival in each period that has one, by the period's number.
+fn find_winners(mails: [Mail], rivals: Rivals, period: Period) -> Map<Int, Winner> {
+  claim every number, winner in result { is_in(mails, winner.index, rivals, period, number) }
   claim every index in 0..mails.size {
-    if mails[index].received_at is some(moment) {
+    if rivals.include(mails[index]) and mails[index].received_at is some(moment) {
       result.get(period.number_of(moment)) is some(winner)
         and is_no_later(mails, winner.index, index)
     }
@@ -62,17 +82,19 @@ fn find_winners(mails: [Mail], period: Period) -> Map<Int, Winner> {
   for index, mail in mails {
     invariant every number, winner in winners {
       winner.index < index
+        and rivals.include(mails[winner.index])
         and mails[winner.index].received_at == winner.received_at
         and period.number_of(winner.received_at) == number
     }
 
     invariant every seen in 0..index {
-      if mails[seen].received_at is some(moment) {
+      if rivals.include(mails[seen]) and mails[seen].received_at is some(moment) {
         winners.get(period.number_of(moment)) is some(winner)
           and is_no_later(mails, winner.index, seen)
       }
     }
 
+    if not rivals.include(mail) { continue }
     received_at = mail.received_at else continue
     number = period.number_of(received_at)
     if winners.get(number) is some(winner) and winner.received_at <= received_at { continue }
@@ -82,26 +104,29 @@ fn find_winners(mails: [Mail], period: Period) -> Map<Int, Winner> {
   winners
 }
 
-// Says of each message whether it's the earliest of its day, week or month.
-fn mark_earliest(mails: [Mail], period: Period) -> List<Bool> {
+// Says of each message whether it wins its day, week or month.
+fn mark_winners(mails: [Mail], period: Period) -> List<Bool> {
   claim result.size == mails.size
-  claim every index in 0..mails.size { result[index] == is_earliest(mails, index, period) }
+  claim every index in 0..mails.size { result[index] == is_winner(mails, index, period) }
 
-  winners = find_winners(mails, period)
+  of_all = find_winners(mails, :every_message, period)
+  of_undeleted = find_winners(mails, :undeleted, period)
   List.filled_by(mails.size, index => {
+    // If the earliest of all isn't deleted, it's the earliest of the undeleted too.
+    winners = if mails[index].is_deleted { of_all } else { of_undeleted }
     mails[index].received_at is some(moment) and winners[period.number_of(moment)].index == index
   })
 }
 
-// The periods in which a message is the earliest.
+// The periods that a message wins.
 type Wins { day: Bool, week: Bool, month: Bool }
 
 fn verdict_for(mail: Mail, wins: Wins, schedule: Schedule) -> Verdict {
   if mail.is_protected { return :keep }
   received_at = mail.received_at else return :keep
 
-  // A month can begin in the middle of a week. Its earliest message has to get through the weekly
-  // tier, or it would be gone by the night when the monthly tier needs it.
+  // A month can begin in the middle of a week. Its winners have to get through the weekly tier, or
+  // they would be gone by the night when the monthly tier needs them.
   stands_for_month = wins.month and schedule.keeps_months
   match schedule.tier_of(received_at) {
     :recent => :keep
@@ -119,9 +144,9 @@ pub spec fn is_right(verdict: Verdict, mails: [Mail], index: Int, schedule: Sche
   tier = schedule.tier_of(moment)
   is_wanted = mail.is_protected
     or tier == :recent
-    or (tier == :daily and is_earliest(mails, index, :day))
-    or (tier == :weekly and is_earliest(mails, index, :week))
-    or (tier is :weekly | :monthly and schedule.keeps_months and is_earliest(mails, index, :month))
+    or (tier == :daily and is_winner(mails, index, :day))
+    or (tier == :weekly and is_winner(mails, index, :week))
+    or (tier is :weekly | :monthly and schedule.keeps_months and is_winner(mails, index, :month))
 
   match verdict {
     :keep => is_wanted
@@ -142,16 +167,18 @@ pub fn judge(mails: [Mail], schedule: Schedule) -> List<Verdict> {
     if mail.is_protected or mail.received_at is none { result[index] == :keep }
   }
 
-  // A month's earliest message isn't lost on its way through the newer tiers.
+  // A month's winners aren't lost on their way through the newer tiers.
   claim every index in 0..mails.size {
-    if schedule.keeps_months and is_earliest(mails, index, :month) {
+    if schedule.keeps_months and is_winner(mails, index, :month) {
       result[index] is :keep | :drop(:expired)
     }
+  } by {
+    wins_its_day(mails, index, :month)
   }
 
-  of_day = mark_earliest(mails, :day)
-  of_week = mark_earliest(mails, :week)
-  of_month = mark_earliest(mails, :month)
+  of_day = mark_winners(mails, :day)
+  of_week = mark_winners(mails, :week)
+  of_month = mark_winners(mails, :month)
   List.filled_by(mails.size, index => {
     wins = Wins { day: of_day[index], week: of_week[index], month: of_month[index] }
     verdict_for(mails[index], wins, schedule)

@@ -13,10 +13,13 @@ messages = []
 for number in range(300_000):
     received_at = start + datetime.timedelta(hours=random.randrange(20 * 365 * 24))
     is_flagged = random.randrange(500) == 0
-    header = f"Subject: {number}\n" + ("X-Status: F\n" if is_flagged else "")
+    is_deleted = random.randrange(4) == 0
+    flag = random.choice(["X-Status: F\n", "X-Evolution: 00000001-0018\n"]) if is_flagged else ""
+    mark = random.choice(["X-Status: D\n", "X-Mozilla-Status: 0009\n", "X-Evolution: 00000001-0012\n"])
+    header = f"Subject: {number}\n{flag}" + (mark if is_deleted else "")
     body = ">From here\n" * (300_000 if number % 50_000 == 0 else random.randrange(30))
     text = f"From ann@example.com {received_at.ctime()}\n{header}\n{body}\n"
-    messages.append((received_at, is_flagged, text.encode()))
+    messages.append((received_at, is_flagged, text.encode(), is_deleted))
 
 for tier, rule, period_of in [
     ("days", "one per day", lambda moment: moment.date()),
@@ -25,7 +28,10 @@ for tier, rule, period_of in [
 ]:
     earliest = {}
     for index in sorted(range(len(messages)), key=lambda index: messages[index][0]):
-        earliest.setdefault(period_of(messages[index][0]), index)
+        received_at, _, _, is_deleted = messages[index]
+        earliest.setdefault((period_of(received_at), "of all"), index)
+        if not is_deleted:
+            earliest.setdefault((period_of(received_at), "undeleted"), index)
     kept = set(earliest.values()) | {index for index, m in enumerate(messages) if m[1]}
 
     Path("mail").write_bytes(b"".join(m[2] for m in messages))
