@@ -630,3 +630,10 @@ test "so does a day, where a tie goes to the first in the file that isn't delete
       """
   })
 }
+
+test "a subject that's folded with a tab is listed with a space" with scenarios {
+  with_archive(stored("2020-05-01 08:00:00", "Lunch\n\ton Friday"), () => {
+    expect run_command("mail {tiers} -n").stdout
+      == "1\ttoo old\t2020-05-01T08:00:00Z\tann@example.com\tLunch on Friday\n"
+  })
+}
