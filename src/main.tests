@@ -637,3 +637,29 @@ test "a subject that's folded with a tab is listed with a space" with scenarios 
       == "1\ttoo old\t2020-05-01T08:00:00Z\tann@example.com\tLunch on Friday\n"
   })
 }
+
+// What may come between two words of a subject, and how it's listed.
+table Gap       | written: Str        | listed: Str {
+  space         | " "                 | " "
+  tab           | "\t"                | " "
+  two_tabs      | "\t\t"              | "  "
+  space_fold    | "\n "               | " "
+  tab_fold      | "\n\t"              | " "
+  cr_lf_fold    | "\r\n\t "           | "  "
+  encoded_tab   | " =?utf-8?q?=09?= " | "   "
+  encoded_break | " =?utf-8?q?=0A?= " | " \u{fffd} "
+  escape        | "\u{1b}"            | "\u{fffd}"
+  vertical_tab  | "\u{b}"             | "\u{fffd}"
+}
+
+test "each tab in a subject is listed as a space, in a warning too" (gaps: List<Gap>)
+    with scenarios {
+  written = "a" + gaps.map(gap => "{gap.written}b").join("")
+  listed = "a" + gaps.map(gap => "{gap.listed}b").join("")
+  with_archive(stored("2020-05-01 08:00:00", written) + undated.replace("Undated", written), () => {
+    expect run_command("mail {tiers} -n") == CommandResult {
+      stdout: "1\ttoo old\t2020-05-01T08:00:00Z\tann@example.com\t{listed}\n",
+      stderr: "2\tkept: no receipt time\t-\tbob@example.com\t{listed}\nwould keep 1 message and drop 1\n",
+    }
+  })
+}
