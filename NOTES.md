@@ -64,6 +64,7 @@
   with `X-`.
 - Dovecot's or Alpine's folder data, which has an X-IMAP field, is kept wherever it is in the file. It
   takes no message's place, and isn't reported as having no time.
+- In a listing or a warning, each tab in a subject is a space, and any other control character is U+FFFD.
 - If nothing is dropped, the archive isn't rewritten. If everything is, it's left as an empty file.
 - The pruned archive keeps the original's permissions. A symbolic link to it is followed, and stays.
   Another hard link to it keeps the old archive.

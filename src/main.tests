@@ -72,7 +72,7 @@ test "the recent window is 30 days unless it's given" with scenarios {
 test "a subject can't add a line or a column, or control the terminal" with scenarios {
   with_archive(stored("2020-05-01 08:00:00", "=?utf-8?q?a=0Ab=09c=1B[2J?="), () => {
     expect run_command("mail {tiers} -n").stdout
-      == "1\ttoo old\t2020-05-01T08:00:00Z\tann@example.com\ta\u{fffd}b\u{fffd}c\u{fffd}[2J\n"
+      == "1\ttoo old\t2020-05-01T08:00:00Z\tann@example.com\ta\u{fffd}b c\u{fffd}[2J\n"
   })
 }
 

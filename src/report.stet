@@ -18,7 +18,7 @@ fn line_for(index: Size, entry: Entry, reason: Str) -> Text {
   summary = entry.summary
   received_at = summary.mail.received_at.map(moment => "{time.Timestamp.of(moment)}") else "-"
   sender = printf.replace_control_chars(summary.sender)
-  subject = printf.replace_control_chars(summary.subject)
+  subject = printf.replace_control_chars(summary.subject.replace("\t", " "))
   "{index + 1}\t{reason}\t{received_at}\t{sender}\t{subject}"
 }
 
