@@ -1,33 +1,7 @@
 # Notes
 
 ## Open questions
-- **Which mail readers' flags count?** Here it's the four under Other rules. A message is dropped like
-  any other if its only flag is in another field, or is a Gmail label that isn't in
-  English, such as `Markiert`. A sample from the reader in use would settle it.
-- **How long is the recent window?** SPEC.md has four tiers, but only three numbers. Here `--days`
-  counts the days that keep one message each, and the window has an option of its own, `--recent`,
-  which is 30 days unless it's given.
-- **May a week keep two messages?** One that spans two months does: its own earliest, and the new
-  month's earliest. With strictly one per week, a nightly run would drop that message before the
-  monthly tier could keep it, and a quiet month could be left with nothing. With `--months 0`, a
-  week keeps strictly one.
-- **Does a flagged message compete?** Here it does, like any other. If it's the earliest, it stands
-  for its day, week or month, and if it isn't, both are kept. So a flag never changes what happens
-  to another message.
-- **Is mail older than the last month dropped?** Here it is, which is how "the rest are dropped" is
-  read. A large `--months` keeps one per month for good.
-- **Where does the receipt time come from?** Here it's the date on the message's From line, and never
-  the Date or Received fields, which a sender can write. An archive whose From lines have no dates is
-  therefore kept whole.
-- **Is a whole message that's pasted into another, From line and all, a message of its own?** Here it
-  is, unless it's quoted or inside a Content-Length. So it doesn't share the outer message's flag, and if
-  it's dropped, the rest of the outer message goes with it. Only where no empty line is above its From
-  line could it be told from real mail, and some programs write real mail that way too.
-- **Should more of what reads as ordinary text count as a second message?** Here these don't, so mail
-  that begins with one is dropped along with the message before it: "From" and a tab, an unusual From
-  line that has no header or is joined to another line, and a From line that's joined to a quoting `>`
-  or, if it has no time, to a space in a subject. Counting them would keep and report ordinary mail for
-  good.
+None.
 
 ## Rules that must always hold
 1. A message that I flagged is never dropped. Nor is a recent one, or one with no receipt time,
@@ -44,8 +18,17 @@
    disk leaves that lock behind.
 
 ## Other rules
+- The recent window has an option of its own, `--recent`, and is 30 days unless that's given. `--days`
+  counts the days before it.
+- A week that spans two months also keeps what the new month will keep, or a nightly run would drop it
+  before the monthly tier could. With `--months 0` it keeps only its own.
+- A flagged message competes like any other, so a flag never changes what happens to another message.
+- Mail older than the last month is dropped.
+- The receipt time is the date on the From line, and never the Date or Received field, which a sender can
+  write. An archive whose From lines have no dates is kept whole.
 - A message is flagged if X-Status has an F, X-Mozilla-Status has Thunderbird's star, X-Evolution's
-  number has bit 0x8, or X-Gmail-Labels has `Starred`. If a field is repeated, any of them counts.
+  number has bit 0x8, or X-Gmail-Labels has `Starred`. If a field is repeated, any of them counts. Gmail's
+  star counts only in English.
 - A message is marked deleted if X-Status has a D, X-Mozilla-Status has bit 0x8, or X-Evolution's number
   has bit 0x2. If a field is repeated, any of them counts. The mark never drops a message that's flagged,
   recent or the earliest of all.
@@ -58,6 +41,11 @@
   kept and reported. It may be two messages that couldn't be told apart. A From line of the usual kinds
   counts even at the end of another line, as after an interrupted delivery, or among lines that end in CR
   alone. A web address isn't a field.
+- Nothing else counts as a second message, since ordinary mail would then be kept and reported for good.
+  So these don't: "From" and a tab, an unusual From line that has no header or is joined to another line,
+  and a From line that's joined to a quoting `>` or, if it has no time, to a space in a subject.
+- A whole message that's pasted into another, From line and all, is a message of its own, unless it's
+  quoted or inside a Content-Length.
 - A message after the first that has no header is kept and reported, and takes no other's place. It may
   be the end of the message before it, so that one is kept too, and reported unless it's flagged. A header
   needs a Date, From, Message-ID, Received, Return-Path, Status, Subject or To field, or one that begins

@@ -35,10 +35,10 @@ another program has changed the archive meanwhile, holds an fcntl lock on it or 
 for writing, the archive is left alone.
 
 For the swap itself, a run takes an fcntl lock and the dot-lock, `archive.mbox.lock`. If the archive is
-a symbolic link, that lock is beside the real file. So mail can be delivered at any time by a program
-that takes the dot-lock before it opens the archive. If the lock is already there, the run changes
-nothing and names it. A dry run, or one that drops nothing, ignores it. Don't take the lock yourself
-around a run, which would then give way to you.
+a symbolic link, it's the real file's dot-lock. So mail can be delivered at any time by a program that
+takes that lock before it opens the archive. If the lock is already there, the run changes nothing and
+names it. A dry run, or one that drops nothing, ignores it. Don't take the lock yourself around a run,
+which would then give way to you.
 
 A kill, a power cut or a failing disk can leave a stale lock, and so can another program. A run never
 removes one, however old it is. If the lock stays, check that no delivery, mail reader or prune-mail is
@@ -47,6 +47,16 @@ lose mail.
 
 The exit code is 0 for success, 1 for a failure, 2 for a wrong command line, and 3 if the archive was
 in use.
+
+## Limits
+- Gmail's star counts only in English. A message whose label is `Markiert`, say, and not `Starred`, is
+  pruned like any other.
+- A whole message that's pasted into another, with its From line unquoted, is taken for a message of its
+  own. It doesn't share the outer one's flag, and if it's dropped, the rest of the outer one goes with it.
+- A message with a damaged or unusual first line may be taken for more of the message before it, and be
+  dropped with that one, unreported. That happens if it begins with "From" and a tab, or with an unusual
+  From line, such as "From root", that has no header or is joined to another line. It also happens if its
+  From line is joined to a quoting `>` or, having no time, to a space in a subject.
 
 A million messages (3 GB) take under 10 seconds and 250 MB. Memory also has to hold the largest
 message twice, or as much of the file as a wrong Content-Length field claims. A run can take minutes if
@@ -108,5 +118,5 @@ that write and print. They rely on the standard library, and cover the years 0 t
 - That mail that's delivered under the dot-lock isn't lost, at any point of a run. That releasing the lock
   removes it for good, unless the disk fails or another's lock has taken its place.
 - Two runs at once, and mail that's delivered or flagged during a run: that the last look, which is made
-  before every swap, notices the change, and that the lock is on the archive and lasts until the swap is
-  done.
+  before every swap, notices the change, and that the fcntl lock is on the archive and lasts until the
+  swap is done.
