@@ -70,6 +70,7 @@ fn evolution_field(id: u32, bits: u16) -> Text {
 }
 
 test "X-Evolution is a flag just when its number has bit 0x8" (id: u32, bits: u16) {
+  set_time_limit(120s)  // Each number is written in 96 ways.
   header = "X-Evolution: 1-0010\n{evolution_field(id, bits)}X-Evolution: 1-0000\n\n"
   expect is_flagged(header) == ((bits & 0x8) != 0)
 }
