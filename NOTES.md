@@ -4,11 +4,13 @@
 None.
 
 ## Rules that must always hold
-1. A message that I flagged is never dropped. Nor is a recent one, or one with no receipt time,
-   which I'm told about.
-2. Each day, week and month that I asked to keep still has its earliest message, and its earliest
-   that isn't marked deleted. The first in the file wins a tie. The rest are dropped.
-3. Pruning every night costs me no message that pruning once, on the last night, would have kept.
+1. A message that I flagged, or that matches a `keep` rule, is never dropped. Nor is a recent one, or
+   one with no receipt time, which I'm told about.
+2. Each day, week and month that I asked to keep still has its earliest message, its earliest that
+   isn't marked deleted, and its earliest that's neither bulk nor marked deleted. The first in the file
+   wins a tie. The rest are dropped.
+3. With the same rules, pruning every night costs me no message that pruning once, on the last night,
+   would have kept.
 4. The messages that are kept stay in their order, byte for byte.
 5. A dry run changes nothing, and lists just what a real run would drop, each with its rule.
 6. Whatever fails, I have the whole old archive or the whole pruned one.
@@ -16,13 +18,16 @@ None.
    from a program that takes the dot-lock before it opens the archive, whenever it arrives.
 8. A run changes no file but the archive, its copies and its own dot-lock. Only a kill or a failing
    disk leaves that lock behind.
+9. Adding a `keep` rule, or giving a rules file where I had none, never costs me a message.
+10. If the rules file can't be read or has a bad line, nothing is listed or changed.
 
 ## Other rules
 - The recent window has an option of its own, `--recent`, and is 30 days unless that's given. `--days`
   counts the days before it.
 - A week that spans two months also keeps what the new month will keep, or a nightly run would drop it
   before the monthly tier could. With `--months 0` it keeps only its own.
-- A flagged message competes like any other, so a flag never changes what happens to another message.
+- A message that's flagged or matches a `keep` rule competes like any other, so neither ever changes what
+  happens to another message.
 - Mail older than the last month is dropped.
 - The receipt time is the date on the From line, and never the Date or Received field, which a sender can
   write. An archive whose From lines have no dates is kept whole.
@@ -31,7 +36,7 @@ None.
   star counts only in English.
 - A message is marked deleted if X-Status has a D, X-Mozilla-Status has bit 0x8, or X-Evolution's number
   has bit 0x2. If a field is repeated, any of them counts. The mark never drops a message that's flagged,
-  recent or the earliest of all.
+  matches a `keep` rule, is recent or is the earliest of all.
 - X-Evolution's number is in hexadecimal, and comes after the last dash that's before any semicolon.
 - A From line's date is in UTC unless it has a numeric offset. One that can't be read, as with a zone
   name such as PST, is no receipt time. Nor is a placeholder: any date before 1971, or git's.
@@ -47,12 +52,23 @@ None.
 - A whole message that's pasted into another, From line and all, is a message of its own, unless it's
   quoted or inside a Content-Length.
 - A message after the first that has no header is kept and reported, and takes no other's place. It may
-  be the end of the message before it, so that one is kept too, and reported unless it's flagged. A header
-  needs a Date, From, Message-ID, Received, Return-Path, Status, Subject or To field, or one that begins
-  with `X-`.
+  be the end of the message before it, so that one is kept too, and reported unless it's flagged or matches
+  a `keep` rule. A header needs a Date, From, Message-ID, Received, Return-Path, Status, Subject or To
+  field, or one that begins with `X-`.
 - Dovecot's or Alpine's folder data, which has an X-IMAP field, is kept wherever it is in the file. It
   takes no message's place, and isn't reported as having no time.
 - In a listing or a warning, each tab in a subject is a space, and any other control character is U+FFFD.
+- A message that matches a `keep` rule is still reported if it has no receipt time, may hold a second
+  message or has no header.
+- A rule has matched if any message of the archive meets its test, even one that's kept anyway, is
+  dropped, or matches an earlier rule too.
+- In a rules file, a comment has to be UTF-8 too. A tab inside a `from`, `to` or `has` value is as bad
+  as a space, and a `subject` value with a tab inside it matches nothing.
+- A domain is what follows the last `@`. It can't be empty, begin with a dot or hold a quotation mark.
+- Quotation marks in an address don't count for a match, so `"ann"@example.com` is `ann@example.com`.
+  Comments, and spaces around its dots and its `@`, aren't part of an address, and aren't listed.
+- Every comma separates Gmail's labels, even inside quotation marks. A label that's folded with a tab
+  has a space there.
 - If nothing is dropped, the archive isn't rewritten. If everything is, it's left as an empty file.
 - The pruned archive keeps the original's permissions. A symbolic link to it is followed, and stays.
   Another hard link to it keeps the old archive.
