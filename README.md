@@ -30,6 +30,8 @@ tabs between its number in the file, the rule, the receipt time, the sender and 
     1	too old	2009-05-01T08:00:00Z	ann@example.com	Lunch
     3	one per month	2022-11-20T09:00:00Z	bob@example.com	Minutes
 
+The sender, here and in warnings, is the From field's first address, or else the From line's sender.
+
 A real run writes the pruned copy beside the archive, and swaps it in once it's on the disk. If
 another program has changed the archive meanwhile, holds an fcntl lock on it or (on Linux) has it open
 for writing, the archive is left alone.

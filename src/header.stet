@@ -1,6 +1,7 @@
 // Finds the fields of a message's header, and the flags among them. The libraries stop at a
 // malformed line, and so would miss a flag that a mail reader has added below it.
 import extra/mime
+import ./address
 
 pub spec fn starts_line(bytes: [u8], at: Int) -> Bool {
   0 <= at < bytes.size and (at == 0 or bytes[at - 1] == '\n')
@@ -155,9 +156,13 @@ fn split_field(field: [u8]) -> ([u8], [u8])? {
   (written.trim_end(), try value)
 }
 
-fn decode(value: [u8]) -> Text {
-  mime.decode_header_text(value.replace("\r\n", "").replace("\n", "").trim())
+// Returns a field's value on one line.
+fn unfold(value: [u8]) -> List<u8> {
+  trimmed = value.trim()
+  if trimmed.has('\n') { trimmed.replace("\r\n", "").replace("\n", "") } else { copy trimmed }
 }
+
+fn decode(value: [u8]) -> Text { mime.decode_header_text(unfold(value)) }
 
 pub fn subject(fields: [[u8]]) -> Text {
   for field in fields {
@@ -166,6 +171,18 @@ pub fn subject(fields: [[u8]]) -> Text {
   }
 
   ""
+}
+
+// Returns the first address in the From field, as it's written.
+pub fn author(fields: [[u8]]) -> Text? {
+  for field in fields {
+    (name, value) = split_field(field) else continue
+    if name.equals_no_case_ascii("From") and address.first_in(unfold(value)) is some(first) {
+      return first
+    }
+  }
+
+  none
 }
 
 fn has_star(labels: [u8]) -> Bool {

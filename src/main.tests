@@ -663,3 +663,21 @@ test "each tab in a subject is listed as a space, in a warning too" (gaps: List<
     }
   })
 }
+
+test "the sender that's shown is the From field's first address, if it has one" with scenarios {
+  (header, shown) = each(
+    ("From: The Bank <Alerts@Mail.Bank.Example>\n", "Alerts@Mail.Bank.Example"),
+    ("from : \"a@bank.example\"\r\n\t<Evil@x.example>, b@x.example\r\n", "Evil@x.example"),
+    ("From: Nobody\nFrom: a@x.example\nFrom: b@x.example\n", "a@x.example"),
+    ("From: \"a\tb\"@x.example\n", "\"a\u{fffd}b\"@x.example"),
+    ("From: \"a@bank.example\"\n", "-"),
+    ("Reply-To: a@x.example\n\nFrom: b@x.example\n", "-"),
+  )
+  rest = "Subject: Hi\n{header}\nHello.\n\n"
+  with_archive("From - Mon Mar  2 08:00:00 2020\n{rest}From -\n{rest}", () => {
+    expect run_command("mail {tiers} -n") == CommandResult {
+      stdout: "1\ttoo old\t2020-03-02T08:00:00Z\t{shown}\tHi\n",
+      stderr: "2\tkept: no receipt time\t-\t{shown}\tHi\nwould keep 1 message and drop 1\n",
+    }
+  })
+}

@@ -70,7 +70,7 @@ pub fn summarize(message: mbox.Message, is_first: Bool) -> Summary {
   claim result.mail.received_at is none or result.mail.received_at == message.received_at
 
   fields = header.fields(message.bytes)
-  sender = message.sender
+  sender = header.author(fields) else message.sender
   subject = header.subject(fields)
 
   // With no time, this is kept, and takes no real message's place.
