@@ -1,9 +1,14 @@
 // Decides which messages are kept.
 import ./schedule { Period, Schedule }
 
-// What the decision needs to know about a message. It's protected if it's flagged, or if
-// there's doubt about what it holds. If it's marked deleted, a mail reader may remove it any day.
-pub data Mail { received_at: Moment?, is_protected: Bool = false, is_deleted: Bool = false }
+// What the decision needs to know about a message. It's protected if it's flagged, matches a `keep`
+// rule, or if there's doubt about what it holds.
+pub data Mail {
+  received_at: Moment?,
+  is_protected: Bool = false,
+  is_deleted: Bool = false,  // It's marked so, and a mail reader may remove it any day.
+  is_bulk: Bool = false,     // It matches a `bulk` rule.
+}
 
 // The rules that can drop a message.
 pub table Rule | text: Str {
@@ -20,11 +25,17 @@ pub spec fn kept_indexes(verdicts: [Verdict]) -> [Int] {
   range_list(0, verdicts.size).filter(index => verdicts.get(index) == :keep)
 }
 
-// Each period keeps the earliest of all its messages, and the earliest that isn't marked deleted.
-// Usually they're the same one.
-pub type Rivals = every_message | undeleted
+// Each period keeps the earliest of all its messages, the earliest that isn't marked deleted, and
+// the earliest that isn't bulk either. They may be the same one.
+pub type Rivals = every_message | undeleted | personal
 
-pub fn Rivals.include(self, mail: Mail) -> Bool { self == :every_message or not mail.is_deleted }
+pub fn Rivals.include(self, mail: Mail) -> Bool {
+  match self {
+    :every_message => true
+    :undeleted => not mail.is_deleted
+    :personal => not mail.is_deleted and not mail.is_bulk
+  }
+}
 
 // Whether the message at `index` is one of the rivals in the period with this number.
 spec fn is_in(mails: [Mail], index: Int, rivals: Rivals, period: Period, number: Int) -> Bool {
@@ -58,7 +69,9 @@ pub spec fn is_earliest(mails: [Mail], index: Int, rivals: Rivals, period: Perio
 
 // Whether the message at `index` is one that its day, week or month keeps.
 pub spec fn is_winner(mails: [Mail], index: Int, period: Period) -> Bool {
-  is_earliest(mails, index, :every_message, period) or is_earliest(mails, index, :undeleted, period)
+  is_earliest(mails, index, :every_message, period)
+    or is_earliest(mails, index, :undeleted, period)
+    or is_earliest(mails, index, :personal, period)
 }
 
 pub proof fn wins_its_day(mails: [Mail], index: Int, period: Period) {
@@ -111,10 +124,19 @@ fn mark_winners(mails: [Mail], period: Period) -> List<Bool> {
 
   of_all = find_winners(mails, :every_message, period)
   of_undeleted = find_winners(mails, :undeleted, period)
+  of_personal = find_winners(mails, :personal, period)
   List.filled_by(mails.size, index => {
-    // If the earliest of all isn't deleted, it's the earliest of the undeleted too.
-    winners = if mails[index].is_deleted { of_all } else { of_undeleted }
-    mails[index].received_at is some(moment) and winners[period.number_of(moment)].index == index
+    // A message that's the earliest of some rivals is the earliest of any fewer that include it.
+    mail = mails[index]
+    winners = if mail.is_deleted {
+      of_all
+    } else if mail.is_bulk {
+      of_undeleted
+    } else {
+      of_personal
+    }
+
+    mail.received_at is some(moment) and winners[period.number_of(moment)].index == index
   })
 }
 

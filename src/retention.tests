@@ -47,6 +47,21 @@ test "a protected message is kept, and competes like any other" {
     == [:keep, :drop(:daily), :keep, :keep, :keep, :keep]
 }
 
+test "a day keeps its earliest, its earliest undeleted and its earliest that isn't bulk either" {
+  mails = [
+    Mail { received_at: at("2027-01-03 01:00:00"), is_deleted: true },
+    Mail { received_at: at("2027-01-03 02:00:00"), is_bulk: true },
+    Mail { received_at: at("2027-01-03 03:00:00"), is_bulk: true },
+    Mail { received_at: at("2027-01-03 04:00:00"), is_bulk: true, is_protected: true },
+    Mail { received_at: at("2027-01-03 05:00:00"), is_deleted: true },
+    Mail { received_at: at("2027-01-03 09:00:00") },
+    Mail { received_at: at("2027-01-03 09:00:00") },
+  ]
+
+  expect judge(mails, Schedule(usual, at(tonight)))
+    == [:keep, :keep, :drop(:daily), :keep, :drop(:daily), :keep, :drop(:daily)]
+}
+
 type Few = u32 where it <= 4
 data SmallPolicy { recent_days: Few, days: Few, weeks: Few, months: Few }
 
@@ -56,11 +71,11 @@ fn SmallPolicy.policy(self) -> Policy {
 
 // Only two times of day are used, so that ties are common.
 type HalfDays = Int where -4 <= it <= 300
-data Sample { age: HalfDays?, is_protected: Bool, is_deleted: Bool }
+data Sample { age: HalfDays?, is_protected: Bool, is_deleted: Bool, is_bulk: Bool }
 
 fn Sample.mail(self) -> Mail {
   received_at = @age.map(age => at(tonight) - 12h * age)
-  Mail { received_at, is_protected: @is_protected, is_deleted: @is_deleted }
+  Mail { received_at, is_protected: @is_protected, is_deleted: @is_deleted, is_bulk: @is_bulk }
 }
 
 fn survivors(mails: [Mail], policy: Policy, now: Moment) -> List<Mail> {
@@ -121,17 +136,19 @@ fn model_calendar(policy: Policy, now: Moment) -> Map<Text, Rule?> {
   rules
 }
 
-// A deleted message has to be the earliest of all. Any other only has to beat those like it.
+// Lines up the period's messages, and picks the three that it keeps.
 fn model_wins(mails: [Mail], index: Int, moment: Moment, rule: Rule) -> Bool {
+  period = label(moment, rule)
+  var queue = List<(Moment, Int)>()
   for other, mail in mails {
-    if mail.is_deleted and not mails[index].is_deleted { continue }
     rival = mail.received_at else continue
-    if label(rival, rule) == label(moment, rule) and (rival, other) < (moment, index) {
-      return false
-    }
+    if label(rival, rule) == period { queue.push((rival, other)) }
   }
 
-  true
+  order = queue.sorted().map(entry => entry.1)
+  order.first() == index
+    or order.first_where(other => not mails[other].is_deleted) == index
+    or order.first_where(other => not (mails[other].is_bulk or mails[other].is_deleted)) == index
 }
 
 fn model_verdict(mails: [Mail], index: Int, calendar: Map<Text, Rule?>, months: u32) -> Verdict {
@@ -154,9 +171,10 @@ test "matches a slow model" (samples: List<Sample>, small: SmallPolicy) {
 }
 
 test "matches the model on two messages a day, for a month of nights" {
-  deleted_of_seven = each(0, 1, 4, 6)
+  (deleted_of_seven, bulk_of_five) = (each(0, 1, 4, 6), each(0, 3))
   mails = List.filled_by(200, age => {
-    Sample { age, is_protected: false, is_deleted: age % 7 < deleted_of_seven }.mail()
+    (is_deleted, is_bulk) = (age % 7 < deleted_of_seven, age % 5 < bulk_of_five)
+    Sample { age, is_protected: false, is_deleted, is_bulk }.mail()
   })
 
   expect_model_agrees(mails, usual, at(tonight) + 24h * each(0..31))
@@ -175,7 +193,15 @@ test "marks cost no message that would be kept without them, or after compacting
 
   schedule = Schedule(small.policy(), at(tonight))
   verdicts = judge(mails, schedule)
-  for index, verdict in judge(mails.map(mail => Mail { ..mail, is_deleted: false }), schedule) {
+  plain = mails.map(mail => Mail { ..mail, is_deleted: false, is_bulk: false })
+  for index, verdict in judge(plain, schedule) {
     if verdict == :keep { expect verdicts[index] == :keep }
+  }
+
+  // A mark does stop a message from standing for the mail that isn't bulk.
+  for index, verdict in judge(mails.map(mail => Mail { ..mail, is_deleted: false }), schedule) {
+    if verdict == :keep and (mails[index].is_bulk or not mails[index].is_deleted) {
+      expect verdicts[index] == :keep
+    }
   }
 }
