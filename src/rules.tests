@@ -1,0 +1,77 @@
+fn rule(line_number: Size, action: Action, test: Test, value: Str) -> Rule {
+  Rule { line_number, action, pattern: Pattern { test, value } }
+}
+
+fn refusal(contents: [u8]) -> (Size, Mistake)? {
+  _ = parse("rules", contents) catch e { return (e.line_number, e.mistake) }
+  none
+}
+
+test "a rule is two words and the rest of the line, and every line is counted" {
+  text =
+    "\u{feff}# mine\r\n\r\n  keep\tsubject  Invoice  FÜR # 2 \r\n \t# keep\n \nbulk has List-Id"
+  expect parse("rules", text)
+    == [rule(3, :keep, :subject, "invoice  fÜr # 2"), rule(6, :bulk, :has, "list-id")]
+}
+
+test "a file with no rules is fine" {
+  expect parse("rules", each("", "\u{feff}", "\n", "#", " \t\r\n")).is_empty()
+}
+
+test "each test goes with each action" {
+  (action, test) = (each(Action.all), each(Test.all))
+  value = each("@bank.example", "ann+x@host", "é@é.example")
+  expect parse("rules", "\u{feff}{action.name} {test.name} {value}\n")
+    == [rule(1, action, test, value)]
+}
+
+test "the first bad line is the one that's named" {
+  (line, mistake) = each(
+    ("kept to a@b.example", Mistake.unknown_action),
+    ("Keep to a@b.example", Mistake.unknown_action),
+    ("\u{feff}keep to a@b.example", Mistake.unknown_action),
+    ("keep", Mistake.unknown_test),
+    ("keep To a@b.example", Mistake.unknown_test),
+    ("bulk body offer", Mistake.unknown_test),
+    ("keep subject", Mistake.no_value),
+    ("bulk label \t\r", Mistake.no_value),
+    ("bulk has List Id", Mistake.not_a_field_name),
+    ("bulk has List\tId", Mistake.not_a_field_name),
+    ("bulk has List-Id:", Mistake.not_a_field_name),
+  )
+  expect refusal("# mine\n\nkeep has To\n{line}\nwrong\n") == (4, mistake)
+}
+
+test "an address has to be just one, with a domain" {
+  test = each("from", "to")
+  value = each(
+    "bank.example",
+    "@",
+    "ann@",
+    "a@b@",
+    "@.example",
+    `"a@b"`,
+    "a@b c",
+    "a\t@b",
+    "a@b,c@d",
+    "<a@b",
+    "a@b>",
+  )
+  expect refusal("keep {test} {value}") == (1, :not_an_address)
+}
+
+test "a line that isn't UTF-8 is bad, even a comment, unless an earlier one is" {
+  line = concat([each("keep subject caf", "# caf"), [0xe9], "\n"])
+  expect refusal(concat(["\n", line])) == (2, :not_utf8)
+  expect refusal(concat(["wrong\n", line])) == (1, :unknown_action)
+}
+
+test "any subject is read whole, or refused" (noise: List<u8>) {
+  value = concat(["x", noise.filter(byte => byte != '\n'), "x"])
+  contents = concat(["keep subject ", value])
+  if value.utf8() is some(text) {
+    expect parse("rules", contents) == [rule(1, :keep, :subject, text.lower_ascii())]
+  } else {
+    expect refusal(contents) == (1, :not_utf8)
+  }
+}
