@@ -151,18 +151,18 @@ pub fn fields(bytes: [u8]) -> List<[u8]> {
 }
 
 // Returns a field's name and its value. Old mail may have spaces before the colon.
-fn split_field(field: [u8]) -> ([u8], [u8])? {
+pub fn split_field(field: [u8]) -> ([u8], [u8])? {
   (written, value) = field.cut(':')
   (written.trim_end(), try value)
 }
 
 // Returns a field's value on one line.
-fn unfold(value: [u8]) -> List<u8> {
+pub fn unfold(value: [u8]) -> List<u8> {
   trimmed = value.trim()
   if trimmed.has('\n') { trimmed.replace("\r\n", "").replace("\n", "") } else { copy trimmed }
 }
 
-fn decode(value: [u8]) -> Text { mime.decode_header_text(unfold(value)) }
+pub fn decode(value: [u8]) -> Text { mime.decode_header_text(unfold(value)) }
 
 pub fn subject(fields: [[u8]]) -> Text {
   for field in fields {

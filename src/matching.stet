@@ -1,0 +1,98 @@
+// Tries the user's rules on each message. A message's addresses, labels and field names are looked
+// up among the rules, so more of those rules take no more time.
+import ./address
+import ./header
+import ./rules { Action, Pattern, Rule, Test }
+
+// The kinds of rule that a message matches.
+pub data Matches { keep: Bool = false, bulk: Bool = false }
+
+pub type Matcher {
+  pub readonly rules: List<Rule>,
+  to_keep: Set<Pattern>,
+  to_bulk: Set<Pattern>,
+  tests: Set<Test>,  // The header is only searched for what these need.
+  subject_parts: Set<Text>,
+  longest_value: Size,
+}
+
+fn patterns_for(action: Action, rules: [Rule]) -> Set<Pattern> {
+  var patterns = Set<Pattern>()
+  for rule in rules {
+    if rule.action == action { patterns.add(rule.pattern) }
+  }
+
+  patterns
+}
+
+pub fn Matcher.new(rules: [Rule]) -> Matcher {
+  subject_rules = rules.filter(rule => rule.pattern.test == :subject)
+  Matcher {
+    rules,
+    to_keep: patterns_for(:keep, rules),
+    to_bulk: patterns_for(:bulk, rules),
+    tests: Set.of(rules.map(rule => rule.pattern.test)),
+    subject_parts: Set.of(subject_rules.map(rule => copy rule.pattern.value)),
+    longest_value: rules.map(rule => rule.pattern.value.size).max() else 0,
+  }
+}
+
+// Adds each address in an unfolded value, its domain, and the domains above that.
+fn Matcher.add_addresses(self, test: Test, value: [u8], edit found: List<Pattern>) {
+  for whole in address.all_in(value) {
+    found.push(Pattern(test, whole))
+
+    var rest = address.domain_of(whole)
+    while rest is some(domain) {
+      // No rule names a longer one, and a sender could write a domain of a million parts.
+      if domain.size < @longest_value { found.push(Pattern(test, "@{domain}")) }
+      rest = domain.cut('.').1
+    }
+  }
+}
+
+// Adds the patterns that one field meets.
+fn Matcher.add_field(self, field: [u8], edit found: List<Pattern>) {
+  (name, value) = header.split_field(field) else return
+  if @tests.has(:has) and name.utf8() is some(text) { found.push(Pattern(:has, text)) }
+
+  if name.equals_no_case_ascii("From") and @tests.has(:from) {
+    @add_addresses(:from, header.unfold(value), edit found)
+  } else if (name.equals_no_case_ascii("To") or name.equals_no_case_ascii("Cc"))
+      and @tests.has(:to) {
+    @add_addresses(:to, header.unfold(value), edit found)
+  } else if name.equals_no_case_ascii("Subject") and @tests.has(:subject) {
+    subject = header.decode(value).replace("\t", " ").lower_ascii()
+    for part in @subject_parts {
+      if subject.contains(part) { found.push(Pattern(:subject, part)) }
+    }
+  } else if name.equals_no_case_ascii("X-Gmail-Labels") and @tests.has(:label) {
+    labels = header.decode(value.replace("\n\t", "\n "))
+    for label in labels.split(',') { found.push(Pattern(:label, label.trim())) }
+  } else if name.equals_no_case_ascii("X-Mozilla-Keys") and @tests.has(:label) {
+    for tag in value.words() {
+      if tag.utf8() is some(text) { found.push(Pattern(:label, text)) }
+    }
+  }
+}
+
+// Returns patterns that a message meets, which include all those that a rule has.
+fn Matcher.find_patterns(self, sender: Str, fields: [[u8]]) -> List<Pattern> {
+  var found = List<Pattern>()
+  if @rules.is_empty() { return found }
+
+  if @tests.has(:from) { @add_addresses(:from, sender, edit found) }
+  for field in fields { @add_field(field, edit found) }
+  found
+}
+
+// `sender` is the From line's, and `fields` are the header's.
+pub fn Matcher.try_rules(self, sender: Str, fields: [[u8]]) -> Matches {
+  var matches = Matches {}
+  for pattern in @find_patterns(sender, fields) {
+    if @to_keep.has(pattern) { matches.keep = true }
+    if @to_bulk.has(pattern) { matches.bulk = true }
+  }
+
+  matches
+}
