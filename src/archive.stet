@@ -5,8 +5,10 @@ import io
 import system { Disk, FileTime }
 import tasks
 import extra/mbox
+import ./matching { Matcher }
 import ./message { Summary }
 import ./retention { Verdict, kept_indexes }
+import ./rules { Rule }
 
 // A message, and its place in the file. That runs from its From line up to the next one.
 pub data Entry { start: Size, end: Size, summary: Summary }
@@ -19,6 +21,7 @@ pub type Archive {
   as_read: io.Stat,
   changed_at: FileTime,
   pub readonly entries: List<Entry>,
+  pub readonly unmatched_rules: List<Rule>,
 }
   claim leaves_no_gap(@entries) and cuts_no_message(@entries)
 
@@ -42,6 +45,7 @@ spec fn cuts_no_message(entries: [Entry]) -> Bool {
 spec fn stands_for(entry: Entry, summary: Summary) -> Bool {
   entry.summary.mail.received_at == summary.mail.received_at
     and entry.summary.mail.is_deleted == summary.mail.is_deleted
+    and entry.summary.mail.is_bulk == summary.mail.is_bulk
     and (entry.summary == summary
       or (entry.summary.mail.is_protected and entry.summary.doubt is not none))
 }
@@ -53,14 +57,14 @@ pub data InUse {}
 pub data DotLocked { lock: Path }
 
 // Only one message is in memory at a time.
-fn read_entries(file: io.File) -> List<Entry> {
+fn read_entries(file: io.File, edit matcher: Matcher) -> List<Entry> {
   claim if succeeds { leaves_no_gap(result) and cuts_no_message(result) }
 
   // The reader gets to the end of the file, since the copy would lack whatever it hadn't reached.
   claim if succeeds { last mbox.Reader.next returned none }
 
   // Each message that it gives is summarized once, and the entries follow those summaries.
-  claim before message.summarize(given, _) {
+  claim before message.summarize(given, _, _) {
     last mbox.Reader.next returned some(next) and given == next
   }
 
@@ -76,7 +80,7 @@ fn read_entries(file: io.File) -> List<Entry> {
     invariant leaves_no_gap(entries) and start == (entries.last()?.end else 0)
 
     end = reader.offset()
-    summary = message.summarize(next, is_first: start == 0)
+    summary = message.summarize(next, is_first: start == 0, edit matcher)
     if summary.doubt == :may_be_fragment and edit entries.last() is some(previous) {
       previous.summary.keep_with_fragment()
     }
@@ -95,14 +99,14 @@ fn wait_for_tick(changed_at: FileTime) {
   _ = tasks.sleep(if has_coarse_clock { 2s } else { 20ms })
 }
 
-pub fn Archive.read(path: Path) -> Archive {
+pub fn Archive.read(path: Path, user_rules: [Rule] = []) -> Archive {
   claim if succeeds { result.path == path and result.file.name == path.display() }
   claim if succeeds {
-    last read_entries(_) returned entries and result.entries == entries
+    last read_entries(_, _) returned entries and result.entries == entries
   }
 
   // What the last look compares with comes from before the messages were read.
-  claim before read_entries(source) {
+  claim before read_entries(source, _) {
     source.name == path.display()
       and io.File.stat returned _
       and file_details.metadata_of<io.File> returned _
@@ -118,11 +122,14 @@ pub fn Archive.read(path: Path) -> Archive {
   changed_at = file_details.metadata_of(file).changed
   wait_for_tick(changed_at)
 
-  entries = file.fail_if_changed(() => read_entries(file)) catch io.Error { reason: :changed, .. } {
+  var matcher = Matcher(user_rules)
+  entries = file.fail_if_changed(
+    () => read_entries(file, edit matcher)
+  ) catch io.Error { reason: :changed, .. } {
     fail InUse {}
   }
 
-  Archive { path, file, as_read, changed_at, entries }
+  Archive { path, file, as_read, changed_at, entries, unmatched_rules: matcher.unmatched() }
 }
 
 // Copies a message just as it's stored. `mbox.write` wouldn't do, since it rewrites the From line,

@@ -681,3 +681,220 @@ test "the sender that's shown is the From field's first address, if it has one" 
     }
   })
 }
+
+const nothing = "--days 0 --weeks 0 --months 0"
+
+// Returns a message as Thunderbird stores it, with a dash for the From line's sender.
+fn thunderbird(received_at: Str, subject: Str, header: Str) -> Text {
+  stored(received_at, subject, header).replace_first("ann@example.com", "-")
+}
+
+fn offer(received_at: Str, subject: Str, header: Str = "") -> Text {
+  list_fields = "From: news@shop.example\nList-Unsubscribe: <mailto:off@shop.example>\n"
+  thunderbird(received_at, subject, list_fields + header)
+}
+
+fn letter(received_at: Str, subject: Str, header: Str = "") -> Text {
+  thunderbird(received_at, subject, "From: bob@example.org\n{header}")
+}
+
+test "keep rules look at addresses, and not at names, comments or the body" with scenarios {
+  contents = [
+    thunderbird(
+      "2020-03-02 08:00:00",
+      "Statement",
+      "From: The Bank <Alerts@Mail.Bank.Example>\nX-Status: D\n",
+    ),
+    thunderbird("2020-03-03 08:00:00", "Lookalike", "From: a@notbank.example\n"),
+    thunderbird(
+      "2020-03-04 08:00:00",
+      "Display name",
+      "From: \"a@bank.example\" <Evil@x.example> (b@bank.example)\n",
+    ),
+    stored("2020-03-05 08:00:00", "From line only"),
+    thunderbird("2020-03-06 08:00:00", "Longer name", "From: joann@example.com\n"),
+    thunderbird(
+      "2020-03-07 08:00:00",
+      "Copied",
+      "To: me@home.example\nCc: bob@example.org,\n\t\"Lee, Kim\" <kim@law.example>\n",
+    ),
+    "From bob@example.org Sun Mar  8 08:00:00 2020\nSubject: Only in the body\n\nTo: kim@law.example\n\n",
+  ]
+
+  with_archive(contents.join(""), () => {
+    write_file(
+      "rules",
+      "keep from @bank.example\nkeep from ANN@example.com\nkeep to kim@law.example\n",
+    )
+    expect run_command("mail {nothing} --rules rules -n") == CommandResult {
+      stdout: """
+        2\ttoo old\t2020-03-03T08:00:00Z\ta@notbank.example\tLookalike
+        3\ttoo old\t2020-03-04T08:00:00Z\tEvil@x.example\tDisplay name
+        5\ttoo old\t2020-03-06T08:00:00Z\tjoann@example.com\tLonger name
+        7\ttoo old\t2020-03-08T08:00:00Z\tbob@example.org\tOnly in the body
+
+        """,
+      stderr: "would keep 3 messages and drop 4\n",
+    }
+  })
+}
+
+test "a month also keeps its earliest message that's neither bulk nor deleted" with scenarios {
+  contents = [
+    offer("2020-03-01 01:00:00", "Deleted offer", "X-Status: D\n"),
+    offer("2020-03-01 02:00:00", "Offer"),
+    offer("2020-03-01 03:00:00", "Receipt"),
+    offer("2020-03-01 04:00:00", "Another offer"),
+    letter("2020-03-01 09:00:00", "Deleted note", "X-Status: D\n"),
+    letter("2020-03-02 09:00:00", "Letter"),
+    letter("2020-03-02 09:00:00", "Same second"),
+    offer("2020-04-01 01:00:00", "April offer"),
+    offer("2020-04-02 01:00:00", "Last offer"),
+    letter("2020-05-01 09:00:00", "Receipt from Bob"),
+    letter("2020-05-02 09:00:00", "Lunch"),
+  ]
+
+  with_archive(contents.join(""), () => {
+    lines = ["bulk has list-unsubscribe\n", "keep subject receipt\n"]
+    write_file("rules", each(lines.join(""), lines.reversed().join("")))
+    expect run_command("mail {century} --rules rules -n").stdout == """
+      4\tone per month\t2020-03-01T04:00:00Z\tnews@shop.example\tAnother offer
+      5\tone per month\t2020-03-01T09:00:00Z\tbob@example.org\tDeleted note
+      7\tone per month\t2020-03-02T09:00:00Z\tbob@example.org\tSame second
+      9\tone per month\t2020-04-02T01:00:00Z\tnews@shop.example\tLast offer
+      11\tone per month\t2020-05-02T09:00:00Z\tbob@example.org\tLunch
+
+      """
+  })
+}
+
+test "so does a week, and a month that begins in it, if the earliest is bulk" with scenarios {
+  contents = [
+    offer("2020-03-30 01:00:00", "Monday offer"),
+    letter("2020-03-30 09:00:00", "Monday letter"),
+    letter("2020-03-31 09:00:00", "Tuesday letter"),
+    offer("2020-04-01 01:00:00", "Wednesday offer"),
+    offer("2020-04-02 01:00:00", "Thursday offer"),
+    letter("2020-04-02 09:00:00", "Thursday letter"),
+    letter("2020-04-03 09:00:00", "Friday letter"),
+  ]
+
+  with_archive(contents.join(""), () => {
+    write_file("rules", "bulk from @shop.example\n")
+    expect run_command("mail --days 7 --weeks 2000 --months 12 --rules rules -n").stdout == """
+      3\tone per week\t2020-03-31T09:00:00Z\tbob@example.org\tTuesday letter
+      5\tone per week\t2020-04-02T01:00:00Z\tnews@shop.example\tThursday offer
+      7\tone per week\t2020-04-03T09:00:00Z\tbob@example.org\tFriday letter
+
+      """
+  })
+}
+
+test "a real run follows the rules too" with scenarios {
+  contents = [
+    offer("2020-03-02 01:00:00", "Offer"),
+    offer("2020-03-02 02:00:00", "Another offer"),
+    letter("2020-03-02 09:00:00", "Letter"),
+    letter("2020-03-02 10:00:00", "Lunch"),
+    thunderbird("2020-03-02 11:00:00", "Statement", "From: a@bank.example\n"),
+  ]
+
+  with_archive(contents.join(""), () => {
+    write_file("rules", "keep from @bank.example\nbulk has List-Unsubscribe\n")
+    expect run_command("mail --days 20000 --weeks 0 --months 0 --rules rules")
+      == CommandResult { stderr: "kept 3 messages and dropped 2\n" }
+    expect read_file("mail") == contents[0] + contents[2] + contents[4]
+
+    expect run_command("mail {nothing} -n").stdout == """
+      1\ttoo old\t2020-03-02T01:00:00Z\tnews@shop.example\tOffer
+      2\ttoo old\t2020-03-02T09:00:00Z\tbob@example.org\tLetter
+      3\ttoo old\t2020-03-02T11:00:00Z\ta@bank.example\tStatement
+
+      """
+  })
+}
+
+test "nothing is listed or changed unless there's just one rules file, and it's good"
+    with scenarios {
+  (files, exit_code, complaint) = each(
+    ("bad.txt", u8(2), "bad.txt: line 3: the value has to be one address, or @ and a domain"),
+    ("missing.txt", u8(1), "\"missing.txt\": no such file or folder"),
+    ("empty.txt --rules=empty.txt", u8(2), "--rules was given twice (see --help)"),
+  )
+  with_archive(sample().join(""), () => {
+    write_file("bad.txt", "# mine\n\nkeep from bank.example\nkept to a@b.example\n")
+    write_file("empty.txt", "")
+    result = run_command("mail {tiers} --rules {files}{each("", " -n")}")
+    expect result.exit_code == exit_code and result.stdout == ""
+    expect result.stderr.starts_with("prune-mail: {complaint}\n")
+    expect read_file("mail") == sample().join("")
+  })
+}
+
+test "an empty rules file is the same as none" with scenarios {
+  with_archive(sample().join(""), () => {
+    write_file("rules", "")
+    expect run_command("mail {tiers} --rules rules -n") == run_command("mail {tiers} -n")
+  })
+}
+
+test "a message that matches a keep rule is kept whole, and reported as a flagged one is" (
+  lines: List<BodyLine>,
+) with scenarios {
+  wanted = stored("2020-05-01 08:00:00", "Wanted", "X-Status: D\n", body_of(lines))
+  ancient = stored("2020-05-01 06:00:00", "Ancient")
+  with_archive(ancient + wanted + ancient, () => {
+    write_file("rules", "keep subject wanted\n")
+    write_file("flagged", ancient + wanted.replace("X-Status: D", "X-Status: DF") + ancient)
+    expect run_command("mail {tiers} --rules rules") == run_command("flagged {tiers}")
+    expect read_file("mail") == wanted
+  })
+}
+
+test "subjects, labels and tags are matched, and a rule that matches nothing is named"
+    with scenarios {
+  contents = [
+    stored("2020-03-02 08:00:00", "=?UTF-8?Q?Your_INVOICE_f=C3=BCr_March?="),
+    stored("2020-03-03 08:00:00", "Lunch", "X-Gmail-Labels: =?UTF-8?Q?Ge=C3=B6ffnet,Markiert?=\n"),
+    stored("2020-03-04 08:00:00", "Return", "X-Gmail-Labels: Inbox,Tax papers\n"),
+    stored("2020-03-05 08:00:00", "Other label", "X-Gmail-Labels: Old tax papers,Tax\n"),
+    stored("2020-03-06 08:00:00", "Tagged", "X-Mozilla-Keys: junk $label1     \n"),
+    stored("2020-03-07 08:00:00", "Other tag", "X-Mozilla-Keys: $label10\n"),
+  ]
+
+  with_archive(contents.join(""), () => {
+    start = "\u{feff}# mine\r\n\r\n  keep\tsubject  invoice für \r\nkeep label markiert\r\n"
+    write_file("rules", "{start}keep label Tax papers\r\nkeep label $label1\r\nkeep has List-Id")
+    expect run_command("mail {nothing} --rules rules -n") == CommandResult {
+      stdout: """
+        4\ttoo old\t2020-03-05T08:00:00Z\tann@example.com\tOther label
+        6\ttoo old\t2020-03-07T08:00:00Z\tann@example.com\tOther tag
+
+        """,
+      stderr: "line 7 matches no message\nwould keep 4 messages and drop 2\n",
+    }
+  })
+}
+
+test "a match counts even if it changes nothing, and a real run goes on" with scenarios {
+  with_archive(sample().join(""), () => {
+    write_file(
+      "rules",
+      """
+        keep subject undated
+        bulk subject Undated
+        keep has List-Id
+        keep subject recent
+        keep subject also recent
+        bulk subject ancient
+        keep has List-Id
+        bulk to @example.com
+        """,
+    )
+
+    unmatched = [3, 7, 8].map(number => "line {number} matches no message\n").join("")
+    expect run_command("mail {tiers} --rules rules")
+      == CommandResult { stderr: "{undated_warning}{unmatched}kept 7 messages and dropped 4\n" }
+    expect read_file("mail") == pruned_sample()
+  })
+}

@@ -14,6 +14,7 @@ pub type Matcher {
   tests: Set<Test>,  // The header is only searched for what these need.
   subject_parts: Set<Text>,
   longest_value: Size,
+  matched: Set<Pattern> = Set(),  // The rules' patterns that some message has met.
 }
 
 fn patterns_for(action: Action, rules: [Rule]) -> Set<Pattern> {
@@ -87,12 +88,19 @@ fn Matcher.find_patterns(self, sender: Str, fields: [[u8]]) -> List<Pattern> {
 }
 
 // `sender` is the From line's, and `fields` are the header's.
-pub fn Matcher.try_rules(self, sender: Str, fields: [[u8]]) -> Matches {
+pub fn Matcher.try_rules(edit self, sender: Str, fields: [[u8]]) -> Matches {
   var matches = Matches {}
   for pattern in @find_patterns(sender, fields) {
-    if @to_keep.has(pattern) { matches.keep = true }
-    if @to_bulk.has(pattern) { matches.bulk = true }
+    (keep, bulk) = (@to_keep.has(pattern), @to_bulk.has(pattern))
+    if keep { matches.keep = true }
+    if bulk { matches.bulk = true }
+    if keep or bulk { @matched.add(pattern) }
   }
 
   matches
+}
+
+// Returns the rules that no message has matched so far.
+pub fn Matcher.unmatched(self) -> List<Rule> {
+  @rules.filter(rule => not @matched.has(rule.pattern))
 }

@@ -3,7 +3,8 @@ fn rule(action: Action, test: Test, value: Str) -> Rule {
 }
 
 fn meets(test: Test, value: Str, message: [u8], sender: Str = "-") -> Bool {
-  Matcher([rule(:keep, test, value)]).try_rules(sender, header.fields(message)).keep
+  var matcher = Matcher([rule(:keep, test, value)])
+  matcher.try_rules(sender, header.fields(message)).keep
 }
 
 test "a domain covers its subdomains, and no lookalike" {
@@ -131,7 +132,7 @@ fn model_meets(line: Line, sender: Word, fields: [Field]) -> Bool {
 }
 
 test "matches a slow model" (lines: List<Line>, sender: Word, fields: List<Field>) {
-  matcher = Matcher(lines.map(line => rule(line.action, line.test, line.word.text)))
+  var matcher = Matcher(lines.map(line => rule(line.action, line.test, line.word.text)))
   message = fields.map(field => field.text()).join("") + "\nTo: ann@bank.example\n"
   met = lines.filter(line => model_meets(line, sender, fields))
 
@@ -139,6 +140,12 @@ test "matches a slow model" (lines: List<Line>, sender: Word, fields: List<Field
     keep: met.any(line => line.action == :keep),
     bulk: met.any(line => line.action == :bulk),
   }
+
+  // A later message that matches nothing doesn't undo a match.
+  expect matcher.try_rules("-", []) == Matches {}
+  expect matcher.unmatched() == lines
+    .filter(line => not met.has(line))
+    .map(line => rule(line.action, line.test, line.word.text))
 }
 
 test "a rule matches whatever the other fields hold" (noise: List<u8>) {

@@ -4,6 +4,7 @@ import time
 import extra/mbox
 import ./boundaries
 import ./header
+import ./matching { Matcher }
 import ./retention { Mail }
 
 // Why the schedule can't judge a message. It's kept, and the user is told.
@@ -40,7 +41,7 @@ fn is_placeholder(moment: Moment) -> Bool {
   time.date(moment).year <= 1970 or moment == git_placeholder
 }
 
-pub fn summarize(message: mbox.Message, is_first: Bool) -> Summary {
+pub fn summarize(message: mbox.Message, is_first: Bool, edit matcher: Matcher) -> Summary {
   // No flag is missed, whatever else the header holds.
   claim if header.has_flag(message.bytes) {
     result.mail.is_protected or result.mail.received_at is none
@@ -51,7 +52,9 @@ pub fn summarize(message: mbox.Message, is_first: Bool) -> Summary {
 
   // Nothing else exempts a message from the schedule.
   claim if result.mail.is_protected {
-    header.may_have_flag(message.bytes) or result.doubt is not none
+    header.may_have_flag(message.bytes)
+      or result.doubt is not none
+      or any Matcher.try_rules(_, _, _) returned matches { matches.keep }
   }
 
   // A message that competes counts as deleted just when it's marked so.
@@ -72,6 +75,7 @@ pub fn summarize(message: mbox.Message, is_first: Bool) -> Summary {
   fields = header.fields(message.bytes)
   sender = header.author(fields) else message.sender
   subject = header.subject(fields)
+  matches = matcher.try_rules(message.sender, fields)
 
   // With no time, this is kept, and takes no real message's place.
   if not is_first and boundaries.may_be_fragment(fields) {
@@ -95,7 +99,8 @@ pub fn summarize(message: mbox.Message, is_first: Bool) -> Summary {
     none
   }
 
-  is_protected = fields.any(field => header.is_flag(field)) or doubt is not none
+  is_protected = fields.any(field => header.is_flag(field)) or matches.keep or doubt is not none
   is_deleted = fields.any(field => header.marks_deleted(field))
-  Summary { mail: Mail { received_at, is_protected, is_deleted }, doubt, sender, subject }
+  mail = Mail { received_at, is_protected, is_deleted, is_bulk: matches.bulk }
+  Summary { mail, doubt, sender, subject }
 }

@@ -6,7 +6,8 @@ fn summary_of(text: Str) -> Summary {
   var reader = new_reader(), input: List<u8>? = copy text.bytes
   message = reader.next(() => input.take()) else panic("a test has no message")
   expect reader.offset() == text.size
-  summarize(message, is_first: false)
+  var matcher = Matcher([])
+  summarize(message, is_first: false, edit matcher)
 }
 
 fn is_protected(text: Str) -> Bool { summary_of("{separator}\n{text}").mail.is_protected }
@@ -55,7 +56,8 @@ test "Gmail's star is a flag" {
 test "a flag is found whatever the line above it holds" (noise: List<u8>) {
   line = noise.filter(byte => byte != '\n')
   bytes = concat(["x", line, "\nX-Status: F\n\nHello.\n"])
-  expect summarize(mbox.Message { bytes }, is_first: false).mail.is_protected
+  var matcher = Matcher([])
+  expect summarize(mbox.Message { bytes }, is_first: false, edit matcher).mail.is_protected
 }
 
 test "a placeholder date is no receipt time" {

@@ -4,6 +4,7 @@ import printf
 import time
 import ./archive { Entry }
 import ./retention { Verdict }
+import ./rules { Rule }
 
 // Whether a line begins with this message's number and this reason.
 spec fn is_about(line: Str, index: Int, reason: Str) -> Bool {
@@ -68,6 +69,10 @@ pub fn warn(entries: [Entry]) {
       io.print_error(line_for(index, entry, "kept: {doubt.text}"))
     }
   }
+}
+
+pub fn warn_unmatched(unmatched: [Rule]) {
+  for rule in unmatched { io.print_error("line {rule.line_number} matches no message") }
 }
 
 pub fn totals(verdicts: [Verdict], is_dry_run: Bool) -> Text {
