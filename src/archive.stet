@@ -64,8 +64,10 @@ fn read_entries(file: io.File, edit matcher: Matcher) -> List<Entry> {
   claim if succeeds { last mbox.Reader.next returned none }
 
   // Each message that it gives is summarized once, and the entries follow those summaries.
-  claim before message.summarize(given, _, _) {
-    last mbox.Reader.next returned some(next) and given == next
+  claim before message.summarize(given, _, used) {
+    last mbox.Reader.next returned some(next)
+      and given == next
+      and used.rules == (old matcher).rules
   }
 
   claim if succeeds { mbox.Reader.next.calls.size == result.size + 1 }
@@ -104,6 +106,8 @@ pub fn Archive.read(path: Path, user_rules: [Rule] = []) -> Archive {
   claim if succeeds {
     last read_entries(_, _) returned entries and result.entries == entries
   }
+
+  claim before read_entries(_, matcher) { matcher.rules == user_rules }
 
   // What the last look compares with comes from before the messages were read.
   claim before read_entries(source, _) {

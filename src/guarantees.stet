@@ -1,4 +1,4 @@
-// Proves rules 2 and 3 of NOTES.md from the user's side: by the options, the dates and the
+// Proves rules 2, 3 and 9 of NOTES.md from the user's side: by the options, the dates and the
 // verdicts.
 import time { date_of }
 import ./calendar { is_in_range }
@@ -111,6 +111,77 @@ pub proof fn compacting_empties_no_period(
 
   // If it came after `moment`, it may still be in a newer tier.
   retention.wins_its_day(mails, earliest, period)
+}
+
+// It also keeps its earliest message that's neither bulk nor marked deleted.
+pub proof fn bulk_mail_crowds_out_no_period(
+  mails: [Mail],
+  policy: Policy,
+  now: Moment,
+  moment: Moment,
+  period: Period,
+  earliest: Int,
+) {
+  require is_in_range(now), is_in_range(moment), has_dates_in_range(mails)
+  require keeps_one_per(calendar.tier(policy, date_of(now), date_of(moment)), period)
+  require is_from(mails, earliest, period, moment)
+  require not mails[earliest].is_deleted, not mails[earliest].is_bulk
+  require every other in 0..mails.size {
+    if is_from(mails, other, period, moment)
+        and not mails[other].is_deleted
+        and not mails[other].is_bulk {
+      is_no_later(mails, earliest, other)
+    }
+  }
+
+  claim judge(mails, Schedule.new(policy, now))[earliest] == :keep
+
+  first = mails[earliest].received_at else return
+  calendar.tiers_follow_the_calendar(policy, now, moment)
+  if first <= moment {
+    calendar.period_starts_in_tier(policy, now, period, first, moment)
+  }
+
+  earliest_by_the_calendar(mails, earliest, :personal, period, moment)
+  retention.wins_its_day(mails, earliest, period)
+}
+
+// Whether `after` is the same mail as `before`, with at least the same messages protected.
+spec fn protects_more(before: [Mail], after: [Mail]) -> Bool {
+  after.size == before.size and every index in 0..before.size {
+    after[index].received_at == before[index].received_at
+      and after[index].is_deleted == before[index].is_deleted
+      and (after[index].is_protected or not before[index].is_protected)
+  }
+}
+
+// A `keep` rule only protects more mail. With it, no message that was kept is lost, and nothing
+// changes for one that it doesn't protect.
+pub proof fn keep_rules_cost_nothing(before: [Mail], after: [Mail], plan: Schedule, index: Int) {
+  require protects_more(before, after), 0 <= index < before.size
+  require every other in 0..before.size { after[other].is_bulk == before[other].is_bulk }
+
+  claim if judge(before, plan)[index] == :keep { judge(after, plan)[index] == :keep }
+  claim if not after[index].is_protected { judge(after, plan)[index] == judge(before, plan)[index] }
+
+  prove every rivals: Rivals {
+    every period: Period {
+      is_earliest(before, index, rivals, period) == is_earliest(after, index, rivals, period)
+    }
+  }
+}
+
+// With no rules nothing is bulk. Whatever a first rules file then protects or calls bulk, no
+// message that was kept is lost.
+pub proof fn first_rules_cost_nothing(before: [Mail], after: [Mail], plan: Schedule, index: Int) {
+  require protects_more(before, after), 0 <= index < before.size
+  require every mail in before { not mail.is_bulk }
+
+  claim if judge(before, plan)[index] == :keep { judge(after, plan)[index] == :keep }
+
+  prove every period: Period {
+    if is_winner(before, index, period) { is_winner(after, index, period) }
+  }
 }
 
 // Whether `part` is some of `mails`, in the same order. `places` says where each of them is.

@@ -32,6 +32,15 @@ fn prune(path: Path, rules_file: Path?, policy: Policy, is_dry_run: Bool) {
   claim if is_dry_run { Archive.replace never called }
   claim never uses files except [files.read, Archive.replace]
 
+  // The archive isn't even read until all the rules have been, and those are the ones that count.
+  claim before Archive.read(_, user_rules) {
+    if rules_file is some(given) {
+      last rules.read_file(file) returned parsed and file == given and user_rules == parsed
+    } else {
+      user_rules.is_empty()
+    }
+  }
+
   // Either kind of run judges the archive that it was given, once, by the policy and the clock.
   claim before retention.judge(mails, schedule) {
     retention.judge never called

@@ -16,8 +16,26 @@ pub type Matcher {
   longest_value: Size,
   matched: Set<Pattern> = Set(),  // The rules' patterns that some message has met.
 }
+  claim lists_patterns(@to_keep, :keep, @rules) and lists_patterns(@to_bulk, :bulk, @rules)
+
+// Whether `patterns` has those of the rules of this kind, and no others.
+spec fn lists_patterns(patterns: Set<Pattern>, action: Action, rules: [Rule]) -> Bool {
+  (every rule in rules {
+    if rule.action == action { patterns.has(rule.pattern) }
+  })
+    and every pattern in patterns {
+      any rule in rules { rule.action == action and rule.pattern == pattern }
+    }
+}
+
+// Whether a rule of this kind has one of the patterns that were found in a message.
+pub spec fn applies(action: Action, rules: [Rule], found: [Pattern]) -> Bool {
+  any rule in rules { rule.action == action and found.has(rule.pattern) }
+}
 
 fn patterns_for(action: Action, rules: [Rule]) -> Set<Pattern> {
+  claim lists_patterns(result, action, rules)
+
   var patterns = Set<Pattern>()
   for rule in rules {
     if rule.action == action { patterns.add(rule.pattern) }
@@ -27,6 +45,8 @@ fn patterns_for(action: Action, rules: [Rule]) -> Set<Pattern> {
 }
 
 pub fn Matcher.new(rules: [Rule]) -> Matcher {
+  claim result.rules == rules and result.matched.is_empty()
+
   subject_rules = rules.filter(rule => rule.pattern.test == :subject)
   Matcher {
     rules,
@@ -89,6 +109,19 @@ fn Matcher.find_patterns(self, sender: Str, fields: [[u8]]) -> List<Pattern> {
 
 // `sender` is the From line's, and `fields` are the header's.
 pub fn Matcher.try_rules(edit self, sender: Str, fields: [[u8]]) -> Matches {
+  // Every rule has its say, wherever it is in the file.
+  claim last Matcher.find_patterns(_, given_sender, given_fields) returned found
+    and given_sender == sender
+    and given_fields == fields
+    and result.keep == applies(:keep, @rules, found)
+    and result.bulk == applies(:bulk, @rules, found)
+    and every rule in @rules {
+      @matched.has(rule.pattern) == ((old @matched).has(rule.pattern) or found.has(rule.pattern))
+    }
+
+  claim @rules == old @rules
+  claim if @rules.is_empty() { result == Matches {} }
+
   var matches = Matches {}
   for pattern in @find_patterns(sender, fields) {
     (keep, bulk) = (@to_keep.has(pattern), @to_bulk.has(pattern))

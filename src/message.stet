@@ -50,6 +50,19 @@ pub fn summarize(message: mbox.Message, is_first: Bool, edit matcher: Matcher) -
   // Nor is a second message, flagged or not, that the reader has joined to this one.
   claim if boundaries.has_inner_header(message.bytes) { result.doubt is not none }
 
+  // The rules are tried once, on this message. A `keep` rule protects it whatever else is so.
+  claim before Matcher.try_rules(tried, sender, fields) {
+    Matcher.try_rules never called
+      and tried.rules == (old matcher).rules
+      and sender == message.sender
+      and fields == header.fields(message.bytes)
+  }
+
+  claim last Matcher.try_rules(_, _, _) returned matches
+    and (if matches.keep { result.mail.is_protected })
+    and (if result.mail.received_at is not none { result.mail.is_bulk == matches.bulk })
+  claim matcher.rules == old matcher.rules
+
   // Nothing else exempts a message from the schedule.
   claim if result.mail.is_protected {
     header.may_have_flag(message.bytes)
