@@ -16,6 +16,7 @@ error.
 | `--days N` | one message a day, for the N days before those |
 | `--weeks N` | one a week, for the N weeks before those |
 | `--months N` | one a month, for the N months before those. Anything older is dropped |
+| `--rules FILE` | what your own rules ask for (see below) |
 
 Days are in UTC, and weeks begin on Monday. A week that spans two months also keeps the new month's
 earliest message, since the monthly tier will need it.
@@ -47,22 +48,55 @@ removes one, however old it is. If the lock stays, check that no delivery, mail 
 using the archive, and then delete the file that the run names. Deleting a lock that's still in use can
 lose mail.
 
-The exit code is 0 for success, 1 for a failure, 2 for a wrong command line, and 3 if the archive was
-in use.
+The exit code is 0 for success, 1 for a failure, 2 for a wrong command line or a bad rule, and 3 if the
+archive was in use.
+
+## Rules
+`--rules FILE` reads one UTF-8 file, with a rule on each line. Their order doesn't matter, and blank
+lines and those that begin with `#` are skipped.
+
+    keep from @bank.example
+    keep label Tax papers
+    bulk has List-Unsubscribe
+
+A message that matches a `keep` rule is kept, even if it's too old or marked deleted. `bulk` rules drop
+nothing that you'd have kept with no rules: each day, week and month just keeps its earliest message
+that's neither bulk nor marked deleted as well. A message that matches both kinds is kept, and counts as
+bulk.
+
+| Test | Matches if the rest of the line is |
+|-|-|
+| `from` | an address in the From field, or the From line's sender. `@domain` covers that domain and its subdomains |
+| `to` | the same, for To and Cc |
+| `subject` | part of the decoded subject, with its tabs as spaces |
+| `label` | one whole label in X-Gmail-Labels, or tag in X-Mozilla-Keys |
+| `has` | the name of a field in the header |
+
+ASCII letters match in either case, and other characters exactly. If a field is repeated, any of them
+counts. The body, display names and comments never do.
+
+A malformed address is taken as it stands if it ends in `@` and a domain, and is otherwise ignored by
+rules and listings, as `root` is. So is everything from a `<` that has no `>`.
+
+A bad line stops the run with 2, and a file that can't be read stops it with 1, before anything is listed
+or changed. A rule that matches nothing gets a warning, such as `line 3 matches no message`, and the run
+goes on. So try new rules in a dry run.
 
 ## Limits
 - Gmail's star counts only in English. A message whose label is `Markiert`, say, and not `Starred`, is
-  pruned like any other.
+  pruned like any other, unless you add `keep label Markiert`.
 - A whole message that's pasted into another, with its From line unquoted, is taken for a message of its
-  own. It doesn't share the outer one's flag, and if it's dropped, the rest of the outer one goes with it.
+  own. It doesn't share the outer one's flag or rules, and if it's dropped, the rest of the outer one goes
+  with it.
 - A message with a damaged or unusual first line may be taken for more of the message before it, and be
   dropped with that one, unreported. That happens if it begins with "From" and a tab, or with an unusual
   From line, such as "From root", that has no header or is joined to another line. It also happens if its
   From line is joined to a quoting `>` or, having no time, to a space in a subject.
 
-A million messages (3 GB) take under 10 seconds and 250 MB. Memory also has to hold the largest
+A million messages (3 GB) take under 10 seconds and about 300 MB. Memory also has to hold the largest
 message twice, or as much of the file as a wrong Content-Length field claims. A run can take minutes if
-thousands of wrong Content-Length fields all end inside one line that's megabytes long.
+thousands of wrong Content-Length fields all end inside one line that's megabytes long. A thousand `from`
+rules add about half to a run. Only `subject` rules take longer the more of them there are.
 
 ## What's proved
 The proofs begin with the messages and From-line dates that extra/mbox reads, and end with the calls
@@ -71,6 +105,8 @@ that write and print. They rely on the standard library, and cover the years 0 t
 **What's never dropped**
 - A message with one of those four flags in any field of its header, whatever else the header holds.
   This leaves out a Gmail star that shows only once the labels are decoded.
+- A message in which a `keep` rule's address, domain, label, field or part of a subject was found,
+  wherever that rule is among those that were read.
 - A message with a line inside it that begins with "From ", and a field (`Name:`) in the paragraph
   below that. It may hold a second message, so it's reported.
 - A message for which no receipt time was found. It's reported too, unless extra/mbox takes it for
@@ -81,20 +117,23 @@ that write and print. They rely on the standard library, and cover the years 0 t
 **The schedule**
 - By the standard library's calendar, each tier covers just the days, weeks or months that the options
   ask for, and two messages compete only if they share that day, week or month.
-- The earliest message of each is kept, and so is the earliest that isn't marked deleted. The first in
-  the file wins a tie. If there's a monthly tier, neither of a month's is dropped on its way there. Any
-  other message is dropped by the rule of its tier, unless it's recent, has no time, is reported, or has
-  a flag or Gmail labels.
+- The earliest message of each is kept, and so are the earliest that isn't marked deleted and the earliest
+  that isn't bulk either. The first in the file wins a tie. If there's a monthly tier, none of a month's
+  is dropped on its way there. Any other message is dropped by the rule of its tier, unless it's recent,
+  has no time, is reported, was found to match a `keep` rule, or has a flag or Gmail labels.
 - A message with a receipt time counts as deleted just when some field of its header has one of the
-  three marks.
+  three marks, and as bulk just when it was found to match a `bulk` rule.
+- Protecting more messages, as a new `keep` rule does, costs no message and changes nothing for the
+  others. Nor is any lost by calling some bulk where none was, as a first rules file may.
 - If pruning once on the last night would keep a message, so does each earlier run with the same
-  options. That takes each message's time, and whether it's flagged, marked deleted or in doubt, to be
-  the same on each night.
+  options. That takes each message's time, and whether it's flagged, marked deleted, in doubt or matched
+  by each kind of rule, to be the same on each night.
 - A folder's own data, as extra/mbox tells it, takes no message's place.
 
 **What a run does**
-- It reads the archive until extra/mbox has no more messages, and judges each by its own time, flag
-  and mark.
+- If it's given a rules file, it lists and changes nothing until that has been read and accepted.
+- It reads the archive until extra/mbox has no more messages, and judges each by its own time, flag,
+  mark and matches.
 - A real run adds the stored bytes of each kept message to the copy, once and in order, and nothing
   else. The messages' places in the file leave no gap and don't overlap.
 - There's at most one swap. It comes only after that copy is complete and synced, and after the archive
@@ -110,6 +149,8 @@ that write and print. They rely on the standard library, and cover the years 0 t
 ## What's only tested
 - Splitting the file into messages, where each one ends, that the last one ends with the file, and
   reading a From line's date.
+- Reading the rules, and telling a bad line. Finding what a rule names in a message, and that the other
+  rules don't affect that. The warnings for rules that match nothing, and the time that rules take.
 - Finding a star in encoded Gmail labels, and that other labels don't keep a message.
 - Telling placeholder dates and folder data, a From line that's joined to the end of another line or
   is among lines that end in CR, and a message that was cut off the one before it. Also that ordinary
