@@ -1,14 +1,16 @@
 # Notes
 
 ## Open questions
-None.
+- Should a `drop` rule ever drop a message that's flagged, matches a `keep` rule, is recent or has no
+  receipt time? The ticket for `drop` says that a message that matches is dropped, but doesn't name
+  rule 1, so rule 1 stands. A login code therefore stays until it leaves the recent window.
 
 ## Rules that must always hold
 1. A message that I flagged, or that matches a `keep` rule, is never dropped. Nor is a recent one, or
-   one with no receipt time, which I'm told about.
-2. Each day, week and month that I asked to keep still has its earliest message, its earliest that
-   isn't marked deleted, and its earliest that's neither bulk nor marked deleted. The first in the file
-   wins a tie. The rest are dropped.
+   one with no receipt time, which I'm told about. That's so even if it matches a `drop` rule.
+2. Of its messages that match no `drop` rule, each day, week and month that I asked to keep still has
+   the earliest, the earliest that isn't marked deleted, and the earliest that's neither bulk nor marked
+   deleted. The first in the file wins a tie. The rest are dropped, and so are those that match.
 3. With the same rules, pruning every night costs me no message that pruning once, on the last night,
    would have kept.
 4. The messages that are kept stay in their order, byte for byte.
@@ -18,16 +20,21 @@ None.
    from a program that takes the dot-lock before it opens the archive, whenever it arrives.
 8. A run changes no file but the archive, its copies and its own dot-lock. Only a kill or a failing
    disk leaves that lock behind.
-9. Adding a `keep` rule, or giving a rules file where I had none, never costs me a message.
+9. Adding a `keep` rule never costs me a message. Giving a rules file where I had none costs me only
+   messages that its `drop` rules match.
 10. If the rules file can't be read or has a bad line, nothing is listed or changed.
+11. Adding a `drop` rule never costs me a message that it doesn't match.
+12. With no `drop` rule, the same mail is kept and listed as before there were such rules.
 
 ## Other rules
 - The recent window has an option of its own, `--recent`, and is 30 days unless that's given. `--days`
   counts the days before it.
 - A week that spans two months also keeps what the new month will keep, or a nightly run would drop it
   before the monthly tier could. With `--months 0` it keeps only its own.
-- A message that's flagged or matches a `keep` rule competes like any other, so neither ever changes what
-  happens to another message.
+- A flag or a `keep` rule doesn't change whether a message competes, so neither ever changes what happens
+  to another message. One that matches a `drop` rule doesn't compete even if it's kept.
+- A `drop` rule doesn't drop a folder's own data, or a message that's kept because its start or end is in
+  doubt. Mail that's kept in spite of a `drop` rule gets no warning for that.
 - Mail older than the last month is dropped.
 - The receipt time is the date on the From line, and never the Date or Received field, which a sender can
   write. An archive whose From lines have no dates is kept whole.
