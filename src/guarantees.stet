@@ -11,9 +11,11 @@ spec fn has_dates_in_range(mails: [Mail]) -> Bool {
   }
 }
 
-// Whether the message at `index` was received in the same day, week or month as `moment`.
-spec fn is_from(mails: [Mail], index: Int, period: Period, moment: Moment) -> Bool {
+// Whether the message at `index` matches no `drop` rule, and was received in the same day, week or
+// month as `moment`.
+spec fn competes_in(mails: [Mail], index: Int, period: Period, moment: Moment) -> Bool {
   0 <= index < mails.size
+    and mails[index].drop_line is none
     and mails[index].received_at is some(received_at)
     and calendar.shares(period, date_of(received_at), date_of(moment))
 }
@@ -34,10 +36,10 @@ pub proof fn no_period_loses_its_earliest(
 ) {
   require is_in_range(now), is_in_range(moment), has_dates_in_range(mails)
   require keeps_one_per(calendar.tier(policy, date_of(now), date_of(moment)), period)
-  require is_from(mails, earliest, period, moment)
+  require competes_in(mails, earliest, period, moment)
   require mails[earliest].received_at is some(first) and first <= moment
   require every other in 0..mails.size {
-    if is_from(mails, other, period, moment) { is_no_later(mails, earliest, other) }
+    if competes_in(mails, other, period, moment) { is_no_later(mails, earliest, other) }
   }
 
   claim judge(mails, Schedule.new(policy, now))[earliest] == :keep
@@ -57,9 +59,9 @@ proof fn earliest_by_the_calendar(
   moment: Moment,
 ) {
   require is_in_range(moment), has_dates_in_range(mails)
-  require is_from(mails, earliest, period, moment), rivals.include(mails[earliest])
+  require competes_in(mails, earliest, period, moment), rivals.include(mails[earliest])
   require every other in 0..mails.size {
-    if is_from(mails, other, period, moment) and rivals.include(mails[other]) {
+    if competes_in(mails, other, period, moment) and rivals.include(mails[other]) {
       is_no_later(mails, earliest, other)
     }
   }
@@ -69,9 +71,10 @@ proof fn earliest_by_the_calendar(
   first = mails[earliest].received_at else return
   calendar.numbers_follow_the_calendar(period, first, moment)
   prove every other in 0..mails.size {
-    if mails[other].received_at is some(rival)
+    if mails[other].drop_line is none
+        and mails[other].received_at is some(rival)
         and period.number_of(rival) == period.number_of(first) {
-      is_from(mails, other, period, moment)
+      competes_in(mails, other, period, moment)
     }
   } by {
     if mails[other].received_at is some(rival) {
@@ -92,9 +95,9 @@ pub proof fn compacting_empties_no_period(
 ) {
   require is_in_range(now), is_in_range(moment), has_dates_in_range(mails)
   require keeps_one_per(calendar.tier(policy, date_of(now), date_of(moment)), period)
-  require is_from(mails, earliest, period, moment), not mails[earliest].is_deleted
+  require competes_in(mails, earliest, period, moment), not mails[earliest].is_deleted
   require every other in 0..mails.size {
-    if is_from(mails, other, period, moment) and not mails[other].is_deleted {
+    if competes_in(mails, other, period, moment) and not mails[other].is_deleted {
       is_no_later(mails, earliest, other)
     }
   }
@@ -124,10 +127,10 @@ pub proof fn bulk_mail_crowds_out_no_period(
 ) {
   require is_in_range(now), is_in_range(moment), has_dates_in_range(mails)
   require keeps_one_per(calendar.tier(policy, date_of(now), date_of(moment)), period)
-  require is_from(mails, earliest, period, moment)
+  require competes_in(mails, earliest, period, moment)
   require not mails[earliest].is_deleted, not mails[earliest].is_bulk
   require every other in 0..mails.size {
-    if is_from(mails, other, period, moment)
+    if competes_in(mails, other, period, moment)
         and not mails[other].is_deleted
         and not mails[other].is_bulk {
       is_no_later(mails, earliest, other)
@@ -159,7 +162,10 @@ spec fn protects_more(before: [Mail], after: [Mail]) -> Bool {
 // changes for one that it doesn't protect.
 pub proof fn keep_rules_cost_nothing(before: [Mail], after: [Mail], plan: Schedule, index: Int) {
   require protects_more(before, after), 0 <= index < before.size
-  require every other in 0..before.size { after[other].is_bulk == before[other].is_bulk }
+  require every other in 0..before.size {
+    after[other].is_bulk == before[other].is_bulk
+      and after[other].drop_line == before[other].drop_line
+  }
 
   claim if judge(before, plan)[index] == :keep { judge(after, plan)[index] == :keep }
   claim if not after[index].is_protected { judge(after, plan)[index] == judge(before, plan)[index] }
@@ -171,11 +177,12 @@ pub proof fn keep_rules_cost_nothing(before: [Mail], after: [Mail], plan: Schedu
   }
 }
 
-// With no rules nothing is bulk. Whatever a first rules file then protects or calls bulk, no
-// message that was kept is lost.
+// With no rules nothing is bulk or matches a `drop` rule. Whatever a first rules file then says, no
+// message that was kept is lost, unless one of its `drop` rules matches it.
 pub proof fn first_rules_cost_nothing(before: [Mail], after: [Mail], plan: Schedule, index: Int) {
   require protects_more(before, after), 0 <= index < before.size
-  require every mail in before { not mail.is_bulk }
+  require every mail in before { not mail.is_bulk and mail.drop_line is none }
+  require after[index].drop_line is none
 
   claim if judge(before, plan)[index] == :keep { judge(after, plan)[index] == :keep }
 

@@ -27,7 +27,8 @@ fn line_for(index: Size, entry: Entry, reason: Str) -> Text {
 pub spec fn lists_dropped(lines: [Text], verdicts: [Verdict]) -> Bool {
   lines.size == count_dropped(verdicts) and every index, verdict in verdicts {
     if verdict is :drop(rule) {
-      lines.get(count_dropped(verdicts[..index])) is some(line) and is_about(line, index, rule.text)
+      lines.get(count_dropped(verdicts[..index])) is some(line)
+        and is_about(line, index, rule.text())
     }
   }
 }
@@ -41,7 +42,7 @@ pub fn dropped(entries: [Entry], verdicts: [Verdict]) -> List<Text> {
 
   var lines = List<Text>()
   for index, verdict in verdicts {
-    if verdict is :drop(rule) { lines.push(line_for(index, entries[index], rule.text)) }
+    if verdict is :drop(rule) { lines.push(line_for(index, entries[index], rule.text())) }
   }
 
   lines

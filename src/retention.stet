@@ -8,14 +8,20 @@ pub data Mail {
   is_protected: Bool = false,
   is_deleted: Bool = false,  // It's marked so, and a mail reader may remove it any day.
   is_bulk: Bool = false,     // It matches a `bulk` rule.
+  drop_line: Size? = none,   // The line of the first `drop` rule that it matches.
 }
 
 // The rules that can drop a message.
-pub table Rule | text: Str {
-  daily        | "one per day"
-  weekly       | "one per week"
-  monthly      | "one per month"
-  expired      | "too old"
+pub type Rule = daily | weekly | monthly | expired | line(Size)
+
+pub fn Rule.text(self) -> Text {
+  match self {
+    :daily => "one per day"
+    :weekly => "one per week"
+    :monthly => "one per month"
+    :expired => "too old"
+    :line(number) => "dropped by line {number}"
+  }
 }
 
 pub type Verdict = keep | drop(Rule)
@@ -26,10 +32,13 @@ pub spec fn kept_indexes(verdicts: [Verdict]) -> [Int] {
 }
 
 // Each period keeps the earliest of all its messages, the earliest that isn't marked deleted, and
-// the earliest that isn't bulk either. They may be the same one.
+// the earliest that isn't bulk either. They may be the same one. A message that matches a `drop`
+// rule is no rival, even if it's kept, or protecting it could cost another its place.
 pub type Rivals = every_message | undeleted | personal
 
 pub fn Rivals.include(self, mail: Mail) -> Bool {
+  if mail.drop_line is not none { return false }
+
   match self {
     :every_message => true
     :undeleted => not mail.is_deleted
@@ -126,8 +135,10 @@ fn mark_winners(mails: [Mail], period: Period) -> List<Bool> {
   of_undeleted = find_winners(mails, :undeleted, period)
   of_personal = find_winners(mails, :personal, period)
   List.filled_by(mails.size, index => {
-    // A message that's the earliest of some rivals is the earliest of any fewer that include it.
     mail = mails[index]
+    if mail.drop_line is not none { return false }
+
+    // A message that's the earliest of some rivals is the earliest of any fewer that include it.
     winners = if mail.is_deleted {
       of_all
     } else if mail.is_bulk {
@@ -146,11 +157,13 @@ type Wins { day: Bool, week: Bool, month: Bool }
 fn verdict_for(mail: Mail, wins: Wins, schedule: Schedule) -> Verdict {
   if mail.is_protected { return :keep }
   received_at = mail.received_at else return :keep
+  tier = schedule.tier_of(received_at)
+  if tier != :recent and mail.drop_line is some(number) { return :drop(:line(number)) }
 
   // A month can begin in the middle of a week. Its winners have to get through the weekly tier, or
   // they would be gone by the night when the monthly tier needs them.
   stands_for_month = wins.month and schedule.keeps_months
-  match schedule.tier_of(received_at) {
+  match tier {
     :recent => :keep
     :daily => if wins.day { :keep } else { :drop(:daily) }
     :weekly => if wins.week or stands_for_month { :keep } else { :drop(:weekly) }
@@ -170,12 +183,15 @@ pub spec fn is_right(verdict: Verdict, mails: [Mail], index: Int, schedule: Sche
     or (tier == :weekly and is_winner(mails, index, :week))
     or (tier is :weekly | :monthly and schedule.keeps_months and is_winner(mails, index, :month))
 
+  if not is_wanted and mail.drop_line is some(number) { return verdict == :drop(:line(number)) }
+
   match verdict {
     :keep => is_wanted
     :drop(:daily) => not is_wanted and tier == :daily
     :drop(:weekly) => not is_wanted and tier == :weekly
     :drop(:monthly) => not is_wanted and tier == :monthly
     :drop(:expired) => not is_wanted and tier == :expired
+    :drop(:line(_)) => false
   }
 }
 

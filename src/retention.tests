@@ -62,6 +62,33 @@ test "a day keeps its earliest, its earliest undeleted and its earliest that isn
     == [:keep, :keep, :drop(:daily), :keep, :drop(:daily), :keep, :drop(:daily)]
 }
 
+test "a message that matches a drop rule goes by its line, and its period chooses another" {
+  (day, rule) =
+    each(("2027-01-03", Rule.daily), ("2026-12-15", Rule.weekly), ("2026-11-15", Rule.monthly))
+  junk = Mail { received_at: at("{day} 01:00:00"), is_bulk: each(false, true), drop_line: 3 }
+  letter = Mail { received_at: at("{day} {each("01", "09")}:00:00") }
+  schedule = Schedule(usual, at(tonight))
+
+  expect judge([junk], schedule) == [:drop(:line(3))]
+  expect judge([junk, letter, letter, junk], schedule)
+    == [:drop(:line(3)), :keep, :drop(rule), :drop(:line(3))]
+}
+
+test "a drop rule spares protected, recent and undated mail, which still takes no other's place" {
+  mails = [
+    Mail { received_at: at("2027-01-03 08:00:00"), is_protected: true, drop_line: 1 },
+    Mail { received_at: at("2027-01-03 09:00:00") },
+    Mail { received_at: at("2027-01-04 23:59:59"), drop_line: 2 },
+    Mail { received_at: at("2027-01-05 00:00:00"), drop_line: 3 },
+    Mail { received_at: at("9999-12-31 00:00:00"), drop_line: 4 },
+    Mail { received_at: none, drop_line: 5 },
+    Mail { received_at: at("1999-01-01 00:00:00"), drop_line: 6 },
+  ]
+
+  expect judge(mails, Schedule(usual, at(tonight)))
+    == [:keep, :keep, :drop(:line(2)), :keep, :keep, :keep, :drop(:line(6))]
+}
+
 type Few = u32 where it <= 4
 data SmallPolicy { recent_days: Few, days: Few, weeks: Few, months: Few }
 
@@ -71,11 +98,19 @@ fn SmallPolicy.policy(self) -> Policy {
 
 // Only two times of day are used, so that ties are common.
 type HalfDays = Int where -4 <= it <= 300
-data Sample { age: HalfDays?, is_protected: Bool, is_deleted: Bool, is_bulk: Bool }
+
+// Only lines 3 and 4 are `drop` rules, so that most messages compete.
+data Sample { age: HalfDays?, is_protected: Bool, is_deleted: Bool, is_bulk: Bool, line: Few }
 
 fn Sample.mail(self) -> Mail {
   received_at = @age.map(age => at(tonight) - 12h * age)
-  Mail { received_at, is_protected: @is_protected, is_deleted: @is_deleted, is_bulk: @is_bulk }
+  Mail {
+    received_at,
+    is_protected: @is_protected,
+    is_deleted: @is_deleted,
+    is_bulk: @is_bulk,
+    drop_line: if @line >= 3 { Size(@line) } else { none },
+  }
 }
 
 fn survivors(mails: [Mail], policy: Policy, now: Moment) -> List<Mail> {
@@ -104,7 +139,7 @@ test "pruning every night keeps what pruning once on the last night would" (
 fn label(moment: Moment, rule: Rule) -> Text {
   date = time.date(moment)
   match rule {
-    :daily | :expired => "{date}"
+    :daily | :expired | :line(_) => "{date}"
     :weekly => "{date.iso_week()}"
     :monthly => "{date.year_month()}"
   }
@@ -141,6 +176,7 @@ fn model_wins(mails: [Mail], index: Int, moment: Moment, rule: Rule) -> Bool {
   period = label(moment, rule)
   var queue = List<(Moment, Int)>()
   for other, mail in mails {
+    if mail.drop_line is not none { continue }
     rival = mail.received_at else continue
     if label(rival, rule) == period { queue.push((rival, other)) }
   }
@@ -154,8 +190,10 @@ fn model_wins(mails: [Mail], index: Int, moment: Moment, rule: Rule) -> Bool {
 fn model_verdict(mails: [Mail], index: Int, calendar: Map<Text, Rule?>, months: u32) -> Verdict {
   if mails[index].is_protected { return :keep }
   moment = mails[index].received_at else return :keep
-  tier = calendar.get(label(moment, :daily)) else return :drop(:expired)
+  tier = calendar.get(label(moment, :daily)) else some(Rule.expired)
   rule = tier else return :keep
+  if mails[index].drop_line is some(number) { return :drop(:line(number)) }
+  if rule == :expired { return :drop(rule) }
   if model_wins(mails, index, moment, rule) { return :keep }
   if months > 0 and model_wins(mails, index, moment, :monthly) { :keep } else { :drop(rule) }
 }
@@ -171,10 +209,11 @@ test "matches a slow model" (samples: List<Sample>, small: SmallPolicy) {
 }
 
 test "matches the model on two messages a day, for a month of nights" {
-  (deleted_of_seven, bulk_of_five) = (each(0, 1, 4, 6), each(0, 3))
+  (deleted_of_seven, bulk_of_five, junk_of_three) = (each(0, 1, 4, 6), each(0, 3), each(0, 2))
   mails = List.filled_by(200, age => {
     (is_deleted, is_bulk) = (age % 7 < deleted_of_seven, age % 5 < bulk_of_five)
-    Sample { age, is_protected: false, is_deleted, is_bulk }.mail()
+    line: Few = if age % 3 < junk_of_three { 3 } else { 0 }
+    Sample { age, is_protected: false, is_deleted, is_bulk, line }.mail()
   })
 
   expect_model_agrees(mails, usual, at(tonight) + 24h * each(0..31))
@@ -204,4 +243,14 @@ test "marks cost no message that would be kept without them, or after compacting
       expect verdicts[index] == :keep
     }
   }
+}
+
+test "the mail that no drop rule matches is judged as if the rest had never come" (
+  samples: List<Sample>,
+  small: SmallPolicy,
+) {
+  mails = samples.map(sample => sample.mail())
+  kept = survivors(mails, small.policy(), at(tonight))
+  expect kept.filter(mail => mail.drop_line is none)
+    == survivors(mails.filter(mail => mail.drop_line is none), small.policy(), at(tonight))
 }
