@@ -46,6 +46,7 @@ spec fn stands_for(entry: Entry, summary: Summary) -> Bool {
   entry.summary.mail.received_at == summary.mail.received_at
     and entry.summary.mail.is_deleted == summary.mail.is_deleted
     and entry.summary.mail.is_bulk == summary.mail.is_bulk
+    and entry.summary.mail.drop_line == summary.mail.drop_line
     and (entry.summary == summary
       or (entry.summary.mail.is_protected and entry.summary.doubt is not none))
 }

@@ -15,7 +15,7 @@ data Options {
   days: u32,          // then keep one message a day for N days
   weeks: u32,         // then one a week for N weeks
   months: u32,        // then one a month for N months
-  rules: cli.File?,   // a file of rules that say what to keep, and what's only bulk mail
+  rules: cli.File?,   // a file of rules for what to keep, what's only bulk mail and what to drop
   dry_run: Bool,      // list what would be dropped, and change nothing
 }
 

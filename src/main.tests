@@ -898,3 +898,186 @@ test "a match counts even if it changes nothing, and a real run goes on" with sc
     expect read_file("mail") == pruned_sample()
   })
 }
+
+fn sent_by(sender: Str, received_at: Str, subject: Str, header: Str = "") -> Text {
+  stored(received_at, subject, header).replace_first("ann@example.com", sender)
+}
+
+fn news(received_at: Str, subject: Str, header: Str = "") -> Text {
+  sent_by("n@news.example", received_at, subject, header)
+}
+
+const unsubscribe = "List-Unsubscribe: <mailto:x@example.com>\n"
+
+test "a drop rule takes a day's earliest message, and the day chooses another" with scenarios {
+  contents = [
+    news("2020-05-01 02:00:00", "Morning news"),
+    stored("2020-05-01 09:00:00", "Lunch"),
+    sent_by("bob@example.com", "2020-05-01 10:00:00", "Minutes"),
+    news("2020-05-01 18:00:00", "Evening news"),
+  ]
+
+  with_archive(contents.join(""), () => {
+    write_file("rules", "drop from @news.example\n")
+    expect run_command("mail --days 20000 --weeks 0 --months 0 --rules rules -n") == CommandResult {
+      stdout: """
+        1\tdropped by line 1\t2020-05-01T02:00:00Z\tn@news.example\tMorning news
+        3\tone per day\t2020-05-01T10:00:00Z\tbob@example.com\tMinutes
+        4\tdropped by line 1\t2020-05-01T18:00:00Z\tn@news.example\tEvening news
+
+        """,
+      stderr: "would keep 1 message and drop 3\n",
+    }
+  })
+}
+
+test "a drop rule can leave a month empty" with scenarios {
+  contents = [
+    sent_by("s@shop.example", "2020-03-10 08:00:00", "Your login code is 1234"),
+    sent_by("s@shop.example", "2020-04-02 08:00:00", "Your order"),
+    stored("2020-04-03 08:00:00", "Lunch"),
+  ]
+
+  with_archive(contents.join(""), () => {
+    write_file("rules", "drop subject your LOGIN code\n")
+    expect run_command("mail --days 7 --weeks 4 --months 1200 --rules rules -n") == CommandResult {
+      stdout: """
+        1\tdropped by line 1\t2020-03-10T08:00:00Z\ts@shop.example\tYour login code is 1234
+        3\tone per month\t2020-04-03T08:00:00Z\tann@example.com\tLunch
+
+        """,
+      stderr: "would keep 1 message and drop 2\n",
+    }
+  })
+}
+
+test "the first drop rule that matches is listed, even for mail that's too old" with scenarios {
+  contents = [
+    news("2020-05-01 08:00:00", "Offers", "{unsubscribe}To: list@club.example\n"),
+    news("2020-05-02 08:00:00", "News", unsubscribe),
+    sent_by("bob@example.com", "2020-05-03 08:00:00", "Prize", "X-Gmail-Labels: Inbox,Spam\n"),
+    stored("2020-05-04 08:00:00", "Lunch"),
+    sent_by("s@shop.example", "2020-05-05 08:00:00", "Sale", unsubscribe),
+  ]
+
+  with_archive(contents.join(""), () => {
+    write_file(
+      "rules",
+      """
+        # junk
+
+        drop to list@club.example
+        drop has List-Unsubscribe
+        drop from @news.example
+        drop label spam
+        drop has list-unsubscribe
+        """,
+    )
+
+    expect run_command("mail {nothing} --rules rules -n") == CommandResult {
+      stdout: """
+        1\tdropped by line 3\t2020-05-01T08:00:00Z\tn@news.example\tOffers
+        2\tdropped by line 4\t2020-05-02T08:00:00Z\tn@news.example\tNews
+        3\tdropped by line 6\t2020-05-03T08:00:00Z\tbob@example.com\tPrize
+        4\ttoo old\t2020-05-04T08:00:00Z\tann@example.com\tLunch
+        5\tdropped by line 4\t2020-05-05T08:00:00Z\ts@shop.example\tSale
+
+        """,
+      stderr: "would keep 0 messages and drop 5\n",
+    }
+  })
+}
+
+test "bulk or not, a dropped message takes none of a month's three places" with scenarios {
+  contents = [
+    news("2020-05-01 01:00:00", "News", unsubscribe),
+    sent_by("bob@example.com", "2020-05-02 01:00:00", "Oops", "X-Status: D\n"),
+    sent_by("s@shop.example", "2020-05-03 01:00:00", "Sale", unsubscribe),
+    sent_by("s@shop.example", "2020-05-04 01:00:00", "Sale again", unsubscribe),
+    news("2020-05-05 01:00:00", "Welcome"),
+    stored("2020-05-06 09:00:00", "Lunch"),
+    sent_by("bob@example.com", "2020-05-06 09:00:00", "Minutes"),
+  ]
+
+  with_archive(contents.join(""), () => {
+    write_file("rules", "bulk has List-Unsubscribe\ndrop from n@news.example\n")
+    expect run_command("mail --days 7 --weeks 4 --months 1200 --rules rules -n").stdout == """
+      1\tdropped by line 2\t2020-05-01T01:00:00Z\tn@news.example\tNews
+      4\tone per month\t2020-05-04T01:00:00Z\ts@shop.example\tSale again
+      5\tdropped by line 2\t2020-05-05T01:00:00Z\tn@news.example\tWelcome
+      7\tone per month\t2020-05-06T09:00:00Z\tbob@example.com\tMinutes
+
+      """
+  })
+}
+
+test "nor a week's, or that of a month that begins in the week" with scenarios {
+  contents = [
+    news("2020-04-27 02:00:00", "Monday news"),
+    stored("2020-04-28 09:00:00", "Lunch"),
+    sent_by("bob@example.com", "2020-04-29 09:00:00", "Minutes"),
+    news("2020-05-01 02:00:00", "Friday news"),
+    stored("2020-05-02 09:00:00", "Walk"),
+    sent_by("bob@example.com", "2020-05-03 09:00:00", "Agenda"),
+  ]
+
+  with_archive(contents.join(""), () => {
+    write_file("rules", "drop from @news.example\n")
+    expect run_command("mail --days 7 --weeks 2000 --months 12 --rules rules -n").stdout == """
+      1\tdropped by line 1\t2020-04-27T02:00:00Z\tn@news.example\tMonday news
+      3\tone per week\t2020-04-29T09:00:00Z\tbob@example.com\tMinutes
+      4\tdropped by line 1\t2020-05-01T02:00:00Z\tn@news.example\tFriday news
+      6\tone per week\t2020-05-03T09:00:00Z\tbob@example.com\tAgenda
+
+      """
+  })
+}
+
+test "a real run follows drop rules, names an unmatched one, and stops at a bad line"
+    with scenarios {
+  contents = [
+    news("2020-05-01 02:00:00", "News"),
+    stored("2020-05-01 09:00:00", "Lunch"),
+    news("2020-05-02 02:00:00", "More news"),
+    sent_by("bob@example.com", "2020-05-03 09:00:00", "Minutes"),
+  ]
+
+  with_archive(contents.join(""), () => {
+    write_file("rules", "drop from @news.example\ndrop from nobody@example.com\n")
+    expect run_command("mail --days 20000 --weeks 0 --months 0 --rules rules")
+      == CommandResult { stderr: "line 2 matches no message\nkept 2 messages and dropped 2\n" }
+
+    (line, complaint) = each(
+      ("drop from news.example", "the value has to be one address, or @ and a domain"),
+      ("delete from @news.example", "a rule begins with keep, bulk or drop"),
+    )
+    write_file("bad.txt", "drop from ann@example.com\n{line}\n")
+    expect run_command("mail {nothing} --rules bad.txt")
+      == CommandResult { exit_code: 2, stderr: "prune-mail: bad.txt: line 2: {complaint}\n" }
+    expect read_file("mail") == contents[1] + contents[3]
+  })
+}
+
+test "a drop rule spares whatever is always kept, and changes no warning" with scenarios {
+  spared = each(
+    news("2020-05-01 02:00:00", "Flagged", "X-Status: F\n"),
+    news("2020-05-01 02:00:00", "Wanted"),
+    news("2027-01-06 02:00:00", "Recent"),
+    news("1970-01-01 00:00:00", "Undated"),
+    news("2020-05-01 02:00:00", "Folder data", "X-IMAP: 1 2\n"),
+    news("2020-05-01 02:00:00", "Hides another") + "From root\nSubject: Hidden\n\n",
+    news("2020-05-01 02:00:00", "Cut") + "From n@news.example Fri May  1 03:00:00 2020\nBye\n\n",
+  )
+  lunch = stored("2020-05-01 09:00:00", "Lunch")
+  with_archive(spared + news("2020-05-01 08:00:00", "Junk") + lunch, () => {
+    lines = ["drop from @news.example\n", "keep subject wanted\n"]
+    write_file("rules", each(lines.join(""), lines.reversed().join("")))
+    options = "--days 20000 --weeks 0 --months 0"
+    warnings =
+      run_command("mail {options} -n").stderr.lines().filter(line => line.has('\t')).join("\n")
+
+    result = run_command("mail {options} --rules rules")
+    expect result.stderr.lines().filter(line => line.has('\t')).join("\n") == warnings
+    expect result.exit_code == 0 and read_file("mail") == spared + lunch
+  })
+}

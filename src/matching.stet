@@ -4,19 +4,21 @@ import ./address
 import ./header
 import ./rules { Action, Pattern, Rule, Test }
 
-// The kinds of rule that a message matches.
-pub data Matches { keep: Bool = false, bulk: Bool = false }
+// The kinds of rule that a message matches, with the line of the first `drop` rule among them.
+pub data Matches { keep: Bool = false, bulk: Bool = false, drop_line: Size? = none }
 
 pub type Matcher {
   pub readonly rules: List<Rule>,
   to_keep: Set<Pattern>,
   to_bulk: Set<Pattern>,
+  drop_lines: Map<Pattern, Size>,
   tests: Set<Test>,  // The header is only searched for what these need.
   subject_parts: Set<Text>,
   longest_value: Size,
   matched: Set<Pattern> = Set(),  // The rules' patterns that some message has met.
 }
   claim lists_patterns(@to_keep, :keep, @rules) and lists_patterns(@to_bulk, :bulk, @rules)
+  claim lists_drop_lines(@drop_lines, @rules)
 
 // Whether `patterns` has those of the rules of this kind, and no others.
 spec fn lists_patterns(patterns: Set<Pattern>, action: Action, rules: [Rule]) -> Bool {
@@ -28,9 +30,34 @@ spec fn lists_patterns(patterns: Set<Pattern>, action: Action, rules: [Rule]) ->
     }
 }
 
+// Whether `lines` has each `drop` rule's pattern, with the first such line, and no other pattern.
+spec fn lists_drop_lines(lines: Map<Pattern, Size>, rules: [Rule]) -> Bool {
+  (every rule in rules {
+    if rule.action == :drop {
+      lines.get(rule.pattern) is some(line) and line <= rule.line_number
+    }
+  })
+    and every pattern, line in lines {
+      any rule in rules {
+        rule.action == :drop and rule.pattern == pattern and rule.line_number == line
+      }
+    }
+}
+
 // Whether a rule of this kind has one of the patterns that were found in a message.
 pub spec fn applies(action: Action, rules: [Rule], found: [Pattern]) -> Bool {
   any rule in rules { rule.action == action and found.has(rule.pattern) }
+}
+
+// Whether `line` is that of the first `drop` rule that applies, or is none because none does.
+spec fn is_first_drop_line(line: Size?, rules: [Rule], found: [Pattern]) -> Bool {
+  first = line else return not applies(:drop, rules, found)
+  (any rule in rules {
+    rule.action == :drop and found.has(rule.pattern) and rule.line_number == first
+  })
+    and every rule in rules {
+      if rule.action == :drop and found.has(rule.pattern) { first <= rule.line_number }
+    }
 }
 
 fn patterns_for(action: Action, rules: [Rule]) -> Set<Pattern> {
@@ -44,6 +71,19 @@ fn patterns_for(action: Action, rules: [Rule]) -> Set<Pattern> {
   patterns
 }
 
+fn drop_lines_of(rules: [Rule]) -> Map<Pattern, Size> {
+  claim lists_drop_lines(result, rules)
+
+  var lines = Map<Pattern, Size>()
+  for rule in rules {
+    if rule.action != :drop { continue }
+    if lines.get(rule.pattern) is some(first) and first <= rule.line_number { continue }
+    lines[rule.pattern] = rule.line_number
+  }
+
+  lines
+}
+
 pub fn Matcher.new(rules: [Rule]) -> Matcher {
   claim result.rules == rules and result.matched.is_empty()
 
@@ -52,6 +92,7 @@ pub fn Matcher.new(rules: [Rule]) -> Matcher {
     rules,
     to_keep: patterns_for(:keep, rules),
     to_bulk: patterns_for(:bulk, rules),
+    drop_lines: drop_lines_of(rules),
     tests: Set.of(rules.map(rule => rule.pattern.test)),
     subject_parts: Set.of(subject_rules.map(rule => copy rule.pattern.value)),
     longest_value: rules.map(rule => rule.pattern.value.size).max() else 0,
@@ -115,6 +156,7 @@ pub fn Matcher.try_rules(edit self, sender: Str, fields: [[u8]]) -> Matches {
     and given_fields == fields
     and result.keep == applies(:keep, @rules, found)
     and result.bulk == applies(:bulk, @rules, found)
+    and is_first_drop_line(result.drop_line, @rules, found)
     and every rule in @rules {
       @matched.has(rule.pattern) == ((old @matched).has(rule.pattern) or found.has(rule.pattern))
     }
@@ -125,9 +167,11 @@ pub fn Matcher.try_rules(edit self, sender: Str, fields: [[u8]]) -> Matches {
   var matches = Matches {}
   for pattern in @find_patterns(sender, fields) {
     (keep, bulk) = (@to_keep.has(pattern), @to_bulk.has(pattern))
+    drop_line = @drop_lines.get(pattern)
     if keep { matches.keep = true }
     if bulk { matches.bulk = true }
-    if keep or bulk { @matched.add(pattern) }
+    if drop_line is some(line) { matches.drop_line = min(line, matches.drop_line else line) }
+    if keep or bulk or drop_line is not none { @matched.add(pattern) }
   }
 
   matches

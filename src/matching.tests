@@ -132,20 +132,24 @@ fn model_meets(line: Line, sender: Word, fields: [Field]) -> Bool {
 }
 
 test "matches a slow model" (lines: List<Line>, sender: Word, fields: List<Field>) {
-  var matcher = Matcher(lines.map(line => rule(line.action, line.test, line.word.text)))
+  numbered = List.filled_by(lines.size, index => {
+    line = lines[index]
+    Rule { ..rule(line.action, line.test, line.word.text), line_number: index + 1 }
+  })
+
+  var matcher = Matcher(numbered)
   message = fields.map(field => field.text()).join("") + "\nTo: ann@bank.example\n"
   met = lines.filter(line => model_meets(line, sender, fields))
 
   expect matcher.try_rules(sender.text, header.fields(message)) == Matches {
     keep: met.any(line => line.action == :keep),
     bulk: met.any(line => line.action == :bulk),
+    drop_line: lines.find_where(line => line.action == :drop and met.has(line)).map(at => at + 1),
   }
 
   // A later message that matches nothing doesn't undo a match.
   expect matcher.try_rules("-", []) == Matches {}
-  expect matcher.unmatched() == lines
-    .filter(line => not met.has(line))
-    .map(line => rule(line.action, line.test, line.word.text))
+  expect matcher.unmatched() == numbered.filter(rule => not met.has(lines[rule.line_number - 1]))
 }
 
 test "a rule matches whatever the other fields hold" (noise: List<u8>) {

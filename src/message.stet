@@ -60,7 +60,10 @@ pub fn summarize(message: mbox.Message, is_first: Bool, edit matcher: Matcher) -
 
   claim last Matcher.try_rules(_, _, _) returned matches
     and (if matches.keep { result.mail.is_protected })
-    and (if result.mail.received_at is not none { result.mail.is_bulk == matches.bulk })
+    and (if result.mail.received_at is not none {
+      result.mail.is_bulk == matches.bulk and result.mail.drop_line == matches.drop_line
+    })
+
   claim matcher.rules == old matcher.rules
 
   // Nothing else exempts a message from the schedule.
@@ -114,6 +117,13 @@ pub fn summarize(message: mbox.Message, is_first: Bool, edit matcher: Matcher) -
 
   is_protected = fields.any(field => header.is_flag(field)) or matches.keep or doubt is not none
   is_deleted = fields.any(field => header.marks_deleted(field))
-  mail = Mail { received_at, is_protected, is_deleted, is_bulk: matches.bulk }
+  mail = Mail {
+    received_at,
+    is_protected,
+    is_deleted,
+    is_bulk: matches.bulk,
+    drop_line: matches.drop_line,
+  }
+
   Summary { mail, doubt, sender, subject }
 }

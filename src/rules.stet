@@ -1,8 +1,8 @@
-// Reads a rules file, which says what to keep and what's only bulk mail.
+// Reads a rules file, which says what to keep, what's only bulk mail and what to drop.
 import io
 import ./address
 
-pub type Action = keep | bulk
+pub type Action = keep | bulk | drop
 pub type Test = from | to | subject | label | has
 
 // A test, and a value that's spelled so that two which mean the same are equal.
@@ -18,7 +18,7 @@ pub data Rule { line_number: Size, action: Action, pattern: Pattern }
 
 pub table Mistake  | text: LogLine {
   not_utf8         | "it isn't UTF-8"
-  unknown_action   | "a rule begins with keep or bulk"
+  unknown_action   | "a rule begins with keep, bulk or drop"
   unknown_test     | "the second word has to be from, to, subject, label or has"
   no_value         | "the rule has no value"
   not_an_address   | "the value has to be one address, or @ and a domain"

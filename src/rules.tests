@@ -35,6 +35,8 @@ test "the first bad line is the one that's named" {
     ("bulk body offer", Mistake.unknown_test),
     ("keep subject", Mistake.no_value),
     ("bulk label \t\r", Mistake.no_value),
+    ("drop subject", Mistake.no_value),
+    ("drop from news.example", Mistake.not_an_address),
     ("bulk has List Id", Mistake.not_a_field_name),
     ("bulk has List\tId", Mistake.not_a_field_name),
     ("bulk has List-Id:", Mistake.not_a_field_name),
