@@ -1,4 +1,4 @@
-// Proves rules 2, 3 and 9 of NOTES.md from the user's side: by the options, the dates and the
+// Proves rules 2, 3, 9 and 11 of NOTES.md from the user's side: by the options, the dates and the
 // verdicts.
 import time { date_of }
 import ./calendar { is_in_range }
@@ -188,6 +188,31 @@ pub proof fn first_rules_cost_nothing(before: [Mail], after: [Mail], plan: Sched
 
   prove every period: Period {
     if is_winner(before, index, period) { is_winner(after, index, period) }
+  }
+}
+
+// A new `drop` rule only matches more mail, and may renumber the others. No message that was kept
+// is lost, unless the new rule matches it.
+pub proof fn drop_rules_cost_nothing_else(
+  before: [Mail],
+  after: [Mail],
+  plan: Schedule,
+  index: Int,
+) {
+  require protects_more(before, after), 0 <= index < before.size
+  require every other in 0..before.size {
+    after[other].is_bulk == before[other].is_bulk
+      and (after[other].drop_line is not none or before[other].drop_line is none)
+  }
+
+  require (after[index].drop_line is none) == (before[index].drop_line is none)
+
+  claim if judge(before, plan)[index] == :keep { judge(after, plan)[index] == :keep }
+
+  prove every rivals: Rivals {
+    every period: Period {
+      if is_earliest(before, index, rivals, period) { is_earliest(after, index, rivals, period) }
+    }
   }
 }
 

@@ -162,6 +162,7 @@ pub fn Matcher.try_rules(edit self, sender: Str, fields: [[u8]]) -> Matches {
     }
 
   claim @rules == old @rules
+  claim if @rules.all(rule => rule.action != :drop) { result.drop_line is none }
   claim if @rules.is_empty() { result == Matches {} }
 
   var matches = Matches {}

@@ -205,6 +205,19 @@ pub fn judge(mails: [Mail], schedule: Schedule) -> List<Verdict> {
     if mail.is_protected or mail.received_at is none { result[index] == :keep }
   }
 
+  // A `drop` rule takes all the other mail that it matches, once that's no longer recent, and no
+  // other message is put down to one.
+  claim every index, mail in mails {
+    if mail.drop_line is some(number)
+        and mail.received_at is some(moment)
+        and not mail.is_protected {
+      result[index]
+        == if schedule.tier_of(moment) == :recent { :keep } else { :drop(:line(number)) }
+    } else {
+      result[index] is not :drop(:line(_))
+    }
+  }
+
   // A month's winners aren't lost on their way through the newer tiers.
   claim every index in 0..mails.size {
     if schedule.keeps_months and is_winner(mails, index, :month) {
