@@ -52,17 +52,28 @@ The exit code is 0 for success, 1 for a failure, 2 for a wrong command line or a
 archive was in use.
 
 ## Rules
-`--rules FILE` reads one UTF-8 file, with a rule on each line. Their order doesn't matter, and blank
-lines and those that begin with `#` are skipped.
+`--rules FILE` reads one UTF-8 file, with a rule on each line. Their order doesn't change what's kept,
+and blank lines and those that begin with `#` are skipped.
 
     keep from @bank.example
     keep label Tax papers
     bulk has List-Unsubscribe
+    drop from @news.example
+    drop subject Your login code
 
 A message that matches a `keep` rule is kept, even if it's too old or marked deleted. `bulk` rules drop
 nothing that you'd have kept with no rules: each day, week and month just keeps its earliest message
 that's neither bulk nor marked deleted as well. A message that matches both kinds is kept, and counts as
 bulk.
+
+A message that matches a `drop` rule is dropped, bulk or not, even if that leaves its day, week or month
+empty. Each period chooses from its other messages. A dry run gives the rule as `dropped by line 4`,
+which is the first `drop` rule in the file that matches, even if the schedule would have dropped the
+message anyway.
+
+A `drop` rule doesn't override what's always kept. A message stays if it's flagged, matches a `keep`
+rule, has no receipt time or is in doubt, and a recent one stays until it leaves the recent window. It
+still takes no other message's place.
 
 | Test | Matches if the rest of the line is |
 |-|-|
@@ -85,9 +96,12 @@ goes on. So try new rules in a dry run.
 ## Limits
 - Gmail's star counts only in English. A message whose label is `Markiert`, say, and not `Starred`, is
   pruned like any other, unless you add `keep label Markiert`.
+- A Gmail label with a comma in it can't be matched whole, since every comma separates labels.
+- Adding a `bulk` rule to an existing file may change which message a period keeps. The one that was kept
+  as the earliest that isn't bulk may now be bulk, and be dropped.
 - A whole message that's pasted into another, with its From line unquoted, is taken for a message of its
-  own. It doesn't share the outer one's flag or rules, and if it's dropped, the rest of the outer one goes
-  with it.
+  own. It doesn't share the outer one's flag or rules, and if it's dropped, by the schedule or a `drop`
+  rule, the rest of the outer one goes with it.
 - A message with a damaged or unusual first line may be taken for more of the message before it, and be
   dropped with that one, unreported. That happens if it begins with "From" and a tab, or with an unusual
   From line, such as "From root", that has no header or is joined to another line. It also happens if its
@@ -102,7 +116,7 @@ rules add about half to a run. Only `subject` rules take longer the more of them
 The proofs begin with the messages and From-line dates that extra/mbox reads, and end with the calls
 that write and print. They rely on the standard library, and cover the years 0 to 9999.
 
-**What's never dropped**
+**What's never dropped, even by a `drop` rule**
 - A message with one of those four flags in any field of its header, whatever else the header holds.
   This leaves out a Gmail star that shows only once the labels are decoded.
 - A message in which a `keep` rule's address, domain, label, field or part of a subject was found,
@@ -117,14 +131,19 @@ that write and print. They rely on the standard library, and cover the years 0 t
 **The schedule**
 - By the standard library's calendar, each tier covers just the days, weeks or months that the options
   ask for, and two messages compete only if they share that day, week or month.
-- The earliest message of each is kept, and so are the earliest that isn't marked deleted and the earliest
-  that isn't bulk either. The first in the file wins a tie. If there's a monthly tier, none of a month's
-  is dropped on its way there. Any other message is dropped by the rule of its tier, unless it's recent,
-  has no time, is reported, was found to match a `keep` rule, or has a flag or Gmail labels.
+- Of the messages that weren't found to match a `drop` rule, the earliest of each is kept, and so are the
+  earliest that isn't marked deleted and the earliest that isn't bulk either. The first in the file wins
+  a tie. If there's a monthly tier, none of a month's is dropped on its way there.
+- Any other message is dropped, unless it's recent, has no time, is reported, was found to match a `keep`
+  rule, or has a flag or Gmail labels. Its rule is the first `drop` rule that it was found to match, or
+  else that of its tier. So with no `drop` rule, every message with a time competes, and only the tiers
+  drop mail.
 - A message with a receipt time counts as deleted just when some field of its header has one of the
   three marks, and as bulk just when it was found to match a `bulk` rule.
 - Protecting more messages, as a new `keep` rule does, costs no message and changes nothing for the
-  others. Nor is any lost by calling some bulk where none was, as a first rules file may.
+  others. Nor is any lost by calling some bulk where none was, as a first rules file may, unless
+  it matches one of that file's `drop` rules.
+- When more messages match a `drop` rule, as with a new one, no other message is lost.
 - If pruning once on the last night would keep a message, so does each earlier run with the same
   options. That takes each message's time, and whether it's flagged, marked deleted, in doubt or matched
   by each kind of rule, to be the same on each night.
