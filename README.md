@@ -113,41 +113,47 @@ thousands of wrong Content-Length fields all end inside one line that's megabyte
 rules add about half to a run. Only `subject` rules take longer the more of them there are.
 
 ## What's proved
-The proofs begin with the messages and From-line dates that extra/mbox reads, and end with the calls
-that write and print. They rely on the standard library, and cover the years 0 to 9999.
+The proofs rely on the standard library, and cover the years 0 to 9999. They begin after two jobs that
+are only tested:
+- **Splitting the file into messages, and reading each one's date.** Below, a message is whatever the
+  library extra/mbox takes for one. It may start a new one at a line of a body that looks like a From
+  line, and the two parts can then be kept or dropped separately, even if the first is flagged.
+- **Reading your rules, and finding what they name in a header.** Below, a message matches a rule if the
+  program found that it does. It isn't proved that no match is missed, or that none is found wrongly.
 
 **What's never dropped, even by a `drop` rule**
-- A message with one of those four flags in any field of its header, whatever else the header holds.
-  This leaves out a Gmail star that shows only once the labels are decoded.
-- A message in which a `keep` rule's address, domain, label, field or part of a subject was found,
-  wherever that rule is among those that were read.
-- A message with a line inside it that begins with "From ", and a field (`Name:`) in the paragraph
-  below that. It may hold a second message, so it's reported.
-- A message for which no receipt time was found. It's reported too, unless extra/mbox takes it for
-  a folder's own data.
-- Both parts of a message, once one part has been found to be cut off the other.
+- A message that's flagged in X-Status or Evolution, or starred in Thunderbird or Gmail, whatever else
+  its header holds. Finding a Gmail star among encoded labels is only tested.
+- A message that matches a `keep` rule, wherever that rule is in the file.
 - Mail that's no older than the recent window, or is dated in the future.
+- A message for which no receipt time was found. It's reported too, unless it's a folder's own data.
+- A message that, after the split, still has a line inside it that begins with "From ", and a field
+  (`Name:`) in the paragraph below that. It may hold a second message, so it's reported.
+- A message that's reported as "may be part of the message before it", and the one before it.
 
 **The schedule**
-- By the standard library's calendar, each tier covers just the days, weeks or months that the options
-  ask for, and two messages compete only if they share that day, week or month.
-- Of the messages that weren't found to match a `drop` rule, the earliest of each is kept, and so are the
-  earliest that isn't marked deleted and the earliest that isn't bulk either. The first in the file wins
-  a tie. If there's a monthly tier, none of a month's is dropped on its way there.
-- Any other message is dropped, unless it's recent, has no time, is reported, was found to match a `keep`
-  rule, or has a flag or Gmail labels. Its rule is the first `drop` rule that it was found to match, or
-  else that of its tier. So with no `drop` rule, every message with a time competes, and only the tiers
-  drop mail.
-- A message with a receipt time counts as deleted just when some field of its header has one of the
-  three marks, and as bulk just when it was found to match a `bulk` rule.
-- Protecting more messages, as a new `keep` rule does, costs no message and changes nothing for the
-  others. Nor is any lost by calling some bulk where none was, as a first rules file may, unless
-  it matches one of that file's `drop` rules.
-- When more messages match a `drop` rule, as with a new one, no other message is lost.
-- If pruning once on the last night would keep a message, so does each earlier run with the same
-  options. That takes each message's time, and whether it's flagged, marked deleted, in doubt or matched
-  by each kind of rule, to be the same on each night.
-- A folder's own data, as extra/mbox tells it, takes no message's place.
+- Each tier covers just the days, weeks or months that the options ask for, and two messages compete only
+  if they share that day, week or month.
+- Each of those periods keeps its earliest message, its earliest that isn't marked deleted, and its
+  earliest that's neither bulk nor marked deleted. The first in the file wins a tie. Mail that matches a
+  `drop` rule doesn't compete, and nor does a folder's own data.
+- If there's a monthly tier, the daily and weekly tiers don't drop a message that its month will keep.
+- Every other message is dropped, unless it's reported as kept. For mail that has Gmail labels, this is
+  only tested.
+- A message is dropped by the first `drop` rule that it matches, or else by its tier. So with no `drop`
+  rule, only the tiers drop mail.
+- A message counts as deleted just when its header has one of the three deletion marks, and as bulk just
+  when it matches a `bulk` rule.
+
+**Adding rules, and pruning every night**
+
+These take the file to be split the same way in each run, and each message to have the same time, flags
+and marks, and to match the old rules as it did.
+- Adding a `keep` rule costs you no message, and changes nothing for those that it doesn't match.
+- Adding a `drop` rule costs you no message that it doesn't match.
+- Giving a rules file where you had none costs you only messages that its `drop` rules match.
+- With the same options and rules, pruning every night costs you no message that pruning once, on the
+  last night, would have kept.
 
 **What a run does**
 - If it's given a rules file, it lists and changes nothing until that has been read and accepted.
@@ -158,18 +164,19 @@ that write and print. They rely on the standard library, and cover the years 0 t
 - There's at most one swap. It comes only after that copy is complete and synced, and after the archive
   has been locked and a last look has found its identity, size and times as they were before it was read.
 - The run creates the real file's dot-lock only once the copy is synced, and before that last look. It
-  doesn't remove it before the swap, and goes on to release it whether the run succeeds or fails.
-- A run asks to change no file but the archive, which it saves by way of the hidden copy, and that
-  dot-lock. It removes the lock only if it has created it. package.stet can't name the lock, so it allows
-  any file, and it's these proofs that hold the program to those.
+  doesn't remove it before the swap. It reaches the step that releases the lock whether it succeeds or
+  fails, but that this step removes the lock is only tested.
+- A run changes no file but the archive, its hidden copy and that dot-lock, although package.stet allows
+  any file. It never removes a lock unless it has created one of that name.
 - A dry run changes no file. It prints a line for each message that a real run would drop at that
   moment, in order, with its number and its rule, and no other line on standard output.
 
 ## What's only tested
 - Splitting the file into messages, where each one ends, that the last one ends with the file, and
   reading a From line's date.
-- Reading the rules, and telling a bad line. Finding what a rule names in a message, and that the other
-  rules don't affect that. The warnings for rules that match nothing, and the time that rules take.
+- Reading the rules, numbering their lines, and telling a bad one. Finding what a rule names in a message,
+  and that the other rules don't affect that. The warnings for rules that match nothing, and the time that
+  rules take.
 - Finding a star in encoded Gmail labels, and that other labels don't keep a message.
 - Telling placeholder dates and folder data, a From line that's joined to the end of another line or
   is among lines that end in CR, and a message that was cut off the one before it. Also that ordinary
