@@ -1081,3 +1081,65 @@ test "a drop rule spares whatever is always kept, and changes no warning" with s
     expect result.exit_code == 0 and read_file("mail") == spared + lunch
   })
 }
+
+const monthly = "--days 0 --weeks 0 --months 1200"
+const relayed = "Received: from mx.example.net by mail.example.org;"
+
+fn converted(subject: Str, header: Str) -> Text {
+  sent_by("MAILER-DAEMON", "2020-05-01 08:00:00", subject, header)
+}
+
+test "mail that has a conversion's time on its From line is kept, and takes no place"
+    with scenarios {
+  folded = "from mx.example.net (helo; tls)\n\tby mail.example.org;\n\t"
+  contents = [
+    converted("Lease", "{relayed} Mon, 5 Mar 2018 09:00:00 +0000\n"),
+    converted("Wedding", "Received: {folded}Tue, 4 Jun 2019 09:00:00 -0700 (PDT)\n"),
+    converted("My reply", "Date: Wed, 5 Jun 2019 10:00:00 +0100\n"),
+    stored("2020-05-02 08:00:00", "Lunch", "{relayed} Sat, 2 May 2020 08:00:00 +0000\n"),
+    stored("2020-05-03 08:00:00", "Minutes", "{relayed} Sun, 3 May 2020 08:00:00 +0000\n"),
+  ]
+
+  with_archive(contents.join(""), () => {
+    write_file("rules", "drop subject Wedding\n")
+    expect run_command("mail {monthly} --rules rules -n") == CommandResult {
+      stdout: "5\tone per month\t2020-05-03T08:00:00Z\tann@example.com\tMinutes\n",
+      stderr: """
+        1\tkept: no receipt time\t-\tMAILER-DAEMON\tLease
+        2\tkept: no receipt time\t-\tMAILER-DAEMON\tWedding
+        3\tkept: no receipt time\t-\tMAILER-DAEMON\tMy reply
+        would keep 4 messages and drop 1
+
+        """,
+    }
+  })
+}
+
+test "only a date that's more than 720 hours earlier puts a From line in doubt" with scenarios {
+  (time, long_ago) = ("2020-05-31 08:00:00", "Mon, 5 Mar 2018 09:00:00 +0000\n")
+  contents = [
+    stored("2020-05-01 08:00:00", "Lunch"),
+    stored(time, "Just 720 hours", "{relayed} Fri, 1 May 2020 07:00:00 -0100\n"),
+    stored(time, "A second more", "{relayed} Fri, 1 May 2020 08:59:59 +0100\n"),
+    stored(
+      time,
+      "Slow first hop",
+      "{relayed} Sun, 31 May 2020 08:00:00 +0000\n{relayed} {long_ago}Date: {long_ago}",
+    ),
+    stored(time, "Unreadable", "{relayed} yesterday\nDate: {long_ago}"),
+    stored(time, "Dated ahead", "Date: Mon, 5 Jul 2021 09:00:00 +0000\n"),
+  ]
+
+  with_archive(contents.join(""), () => {
+    expect run_command("mail {monthly} -n") == CommandResult {
+      stdout: """
+        2\tone per month\t2020-05-31T08:00:00Z\tann@example.com\tJust 720 hours
+        4\tone per month\t2020-05-31T08:00:00Z\tann@example.com\tSlow first hop
+        5\tone per month\t2020-05-31T08:00:00Z\tann@example.com\tUnreadable
+        6\tone per month\t2020-05-31T08:00:00Z\tann@example.com\tDated ahead
+
+        """,
+      stderr: "3\tkept: no receipt time\t-\tann@example.com\tA second more\nwould keep 2 messages and drop 4\n",
+    }
+  })
+}
