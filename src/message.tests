@@ -1,3 +1,4 @@
+import zone
 import ./helpers { at }
 
 const separator = "From ann@example.com Mon Jan  4 10:00:00 2027"
@@ -110,4 +111,59 @@ test "a message is marked deleted by any of three fields, however often they're 
   )
   others = "X-Status: A\nX-Mozilla-Status: 0001\nbroken\nX-Evolution: 1-0010\n"
   expect summary_of("{separator}\n{others}{field}\n{others}\n").mail.is_deleted == is_mark
+}
+
+// Ways to write a date in a header, each with its zone's hours east of UTC.
+table Style    | pattern: Str                    | hours: Int {
+  usual        | "%a, %d %b %Y %T +0000"         | 0
+  western      | "%a, %e %b %Y %T -0700 (PDT)"   | -7
+  folded       | "\r\n\t%a, %d %b %Y\n %T +1300" | 13
+  named_zone   | "%d %b %Y %T EST"               | -5
+  unknown_zone | "%a, %d %b %Y %T XYZ"           | 0
+  no_zone      | "%a %b %e %T %Y"                | 0
+}
+
+// How long before the From line's time a date is.
+table Age   | seconds: Int {
+  ahead     | -400 * 86_400
+  same      | 0
+  at_limit  | 720 * 3600
+  too_early | 720 * 3600 + 1
+  years     | 3650 * 86_400
+}
+
+table Stamp    | prefix: Str {
+  received     | "Received: from a (helo; tls)\n\tby b; "
+  no_semicolon | "received : "
+  date         | "DATE: "
+  forwarded    | "X-Received: by b; "
+  resent       | "Resent-Date: "
+}
+
+// With no age, it has something other than a date.
+data Dated { stamp: Stamp, style: Style, age: Age? }
+
+fn Dated.field(self, from_line_time: Moment) -> Text {
+  age = @age else return "{@stamp.prefix}yesterday\n"
+  local = from_line_time + Duration.from_seconds(3600 * @style.hours - age.seconds)
+  "{@stamp.prefix}{zone.format(@style.pattern, local)}\n"
+}
+
+test "the From line's time stands unless the header's own date is over 720 hours earlier" (
+  dates: List<Dated>,
+) {
+  from_line_time = at("2027-01-04 10:00:00")
+  fields = dates.map(dated => dated.field(from_line_time)).join("")
+  summary = summary_of("{separator}\nTo: ann\n{fields}\nDate: 1 Jan 1999 00:00 +0000\n\n")
+
+  witness = dates.find_where(dated => dated.stamp is :received | :no_semicolon)
+    else dates.find_where(dated => dated.stamp == :date)
+  if witness is some(index)
+      and dates[index].stamp != :no_semicolon
+      and dates[index].age is some(:too_early | :years) {
+    expect summary.mail == Mail { received_at: none, is_protected: true }
+    expect summary.doubt == :undated
+  } else {
+    expect summary.mail == Mail { received_at: from_line_time } and summary.doubt is none
+  }
 }
