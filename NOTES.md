@@ -38,6 +38,10 @@
 - Mail older than the last month is dropped.
 - The receipt time is the date on the From line, and never the Date or Received field, which a sender can
   write. An archive whose From lines have no dates is kept whole.
+- A message has no receipt time if its header's own date is more than 720 hours before the From line's.
+  That's the date after the last semicolon of its first Received field, or with no Received field, its
+  first Date field. It's in UTC if it has no zone or an unknown one. If it's missing or can't be read,
+  nothing changes.
 - A message is flagged if X-Status has an F, X-Mozilla-Status has Thunderbird's star, X-Evolution's
   number has bit 0x8, or X-Gmail-Labels has `Starred`. If a field is repeated, any of them counts. Gmail's
   star counts only in English.

@@ -1,5 +1,6 @@
 // Finds the fields of a message's header, and the flags among them. The libraries stop at a
 // malformed line, and so would miss a flag that a mail reader has added below it.
+import zone
 import extra/mime
 import ./address
 
@@ -164,13 +165,30 @@ pub fn unfold(value: [u8]) -> List<u8> {
 
 pub fn decode(value: [u8]) -> Text { mime.decode_header_text(unfold(value)) }
 
-pub fn subject(fields: [[u8]]) -> Text {
+// Returns the value of the first field that has this name.
+pub fn first_value(fields: [[u8]], wanted: Str) -> [u8]? {
   for field in fields {
     (name, value) = split_field(field) else continue
-    if name.equals_no_case_ascii("Subject") { return decode(value) }
+    if name.equals_no_case_ascii(wanted) { return value }
   }
 
-  ""
+  none
+}
+
+pub fn subject(fields: [[u8]]) -> Text { decode(first_value(fields, "Subject") else return "") }
+
+// Returns the date that ends the first Received field, or with no such field, the first Date
+// field's. One with no zone, or an unknown one, is taken to be in UTC.
+pub fn own_date(fields: [[u8]]) -> Moment? {
+  written = if first_value(fields, "Received") is some(received) {
+    try received.cut_last(';').1
+  } else {
+    try first_value(fields, "Date")
+  }
+
+  parsed = try zone.parse_email_date(unfold(written).utf8_lossy())
+  local = parsed.local_time()
+  parsed.moment() else local.date.at(local.time)
 }
 
 // Returns the first address in the From field, as it's written.

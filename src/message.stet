@@ -41,6 +41,12 @@ fn is_placeholder(moment: Moment) -> Bool {
   time.date(moment).year <= 1970 or moment == git_placeholder
 }
 
+// Whether a From line's time is so long after the header's date that a converter may have put it
+// there.
+fn is_too_late(moment: Moment, fields: [[u8]]) -> Bool {
+  header.own_date(fields) is some(date) and moment - date > 720h
+}
+
 pub fn summarize(message: mbox.Message, is_first: Bool, edit matcher: Matcher) -> Summary {
   // No flag is missed, whatever else the header holds.
   claim if header.has_flag(message.bytes) {
@@ -88,6 +94,12 @@ pub fn summarize(message: mbox.Message, is_first: Bool, edit matcher: Matcher) -
   // The time is the From line's, and nothing that's inside the message.
   claim result.mail.received_at is none or result.mail.received_at == message.received_at
 
+  // It's never over 30 days after the header's own date.
+  claim if result.mail.received_at is some(moment)
+      and header.own_date(header.fields(message.bytes)) is some(date) {
+    moment.ms() - date.ms() <= 30 * 24 * 60 * 60 * 1000
+  }
+
   fields = header.fields(message.bytes)
   sender = header.author(fields) else message.sender
   subject = header.subject(fields)
@@ -101,7 +113,10 @@ pub fn summarize(message: mbox.Message, is_first: Bool, edit matcher: Matcher) -
 
   // Nor does a folder's own data, which isn't mail. It comes first, unless folders were joined.
   is_mail = not message.is_folder_data()
-  received_at = if is_mail and message.received_at is some(moment) and not is_placeholder(moment) {
+  received_at = if is_mail
+      and message.received_at is some(moment)
+      and not is_placeholder(moment)
+      and not is_too_late(moment, fields) {
     moment
   } else {
     none

@@ -14,7 +14,7 @@ fn summary_of(text: Str) -> Summary {
 fn is_protected(text: Str) -> Bool { summary_of("{separator}\n{text}").mail.is_protected }
 
 test "with no From field, the sender and the time are the From line's, and the subject is decoded" {
-  text = "{separator}\nDate: Fri, 1 Jan 1999 00:00:00 +0000\nSubject: =?utf-8?q?Caf=C3=A9?=\n\nHi\n"
+  text = "{separator}\nDate: Fri, 1 Jan 2027 00:00:00 +0000\nSubject: =?utf-8?q?Caf=C3=A9?=\n\nHi\n"
   expect summary_of(text) == Summary {
     mail: Mail { received_at: at("2027-01-04 10:00:00") },
     sender: "ann@example.com",
