@@ -1143,3 +1143,49 @@ test "only a date that's more than 720 hours earlier puts a From line in doubt" 
     }
   })
 }
+
+fn lunch_and_minutes() -> Text {
+  stored("2020-05-01 08:00:00", "Lunch") + stored("2020-05-02 08:00:00", "Minutes")
+}
+
+const minutes_listed = "2\tone per month\t2020-05-02T08:00:00Z\tann@example.com\tMinutes\n"
+
+test "a log, prose or a From line inside a header doesn't cut a letter in two" with scenarios {
+  log = "The log says:\nFrom bob@example.com Fri May  1 07:00:00 2020\nStatus: delivered\n"
+  trip = "Your train:\nFrom London, 10:00 on 5 May 2020\nTo: Leeds\n\nSee you there.\n"
+  letters = [
+    stored("2020-06-02 08:00:00", "Contract", "X-Status: F\n", "{log}\nSo we agree on 500.\n"),
+    stored("2020-05-03 08:00:00", "Trip", body: trip),
+    "From bob@example.com Mon May  4 08:00:00 2020\nX-Mozilla-Status: 0005\n",
+    stored("2020-05-04 08:00:00", "Starred", "From: bob@example.com\n"),
+  ]
+
+  with_archive(lunch_and_minutes() + letters.join(""), () => {
+    expect run_command("mail {monthly} -n") == CommandResult {
+      stdout: minutes_listed,
+      stderr: """
+        4\tkept: may be part of the message before it\t-\tbob@example.com\t
+        5\tkept: may go on in the next message\t2020-05-03T08:00:00Z\tann@example.com\tTrip
+        6\tkept: may be part of the message before it\t-\tLondon,\t
+        8\tkept: may be part of the message before it\t-\tbob@example.com\tStarred
+        would keep 7 messages and drop 1
+
+        """,
+    }
+  })
+}
+
+test "messages that have From fields need no empty line between them" with scenarios {
+  contents = [
+    stored("2020-05-01 08:00:00", "Lunch", "From: ann@example.com\n", "Hello."),
+    stored("2020-05-02 08:00:00", "Minutes", "From: ann@example.com\n", "Hello."),
+    stored("2020-05-03 08:00:00", "Agenda", "From: bob@example.com\n"),
+  ]
+
+  with_archive(contents.join(""), () => {
+    expect run_command("mail {monthly} -n") == CommandResult {
+      stdout: "{minutes_listed}3\tone per month\t2020-05-03T08:00:00Z\tbob@example.com\tAgenda\n",
+      stderr: "would keep 1 message and drop 2\n",
+    }
+  })
+}
