@@ -2,6 +2,7 @@
 import sim
 import system { Disk }
 import tasks
+import zone
 import server/scenarios {
   CommandResult, check_all_or_nothing, check_concurrent, read_file, read_file_bytes, run_command,
   write_file,
@@ -1187,5 +1188,88 @@ test "messages that have From fields need no empty line between them" with scena
       stdout: "{minutes_listed}3\tone per month\t2020-05-03T08:00:00Z\tbob@example.com\tAgenda\n",
       stderr: "would keep 1 message and drop 2\n",
     }
+  })
+}
+
+// What comes straight below a From line.
+table Head | text: Str {
+  author   | "Subject: Hi\nfrom : ann@example.com\n"
+  log      | "Status: delivered\nX-From: ann@example.com\n"
+  prose    | "and so on\n"
+  missing  | ""
+}
+
+// What comes after that, up to the next From line.
+table Tail      | text: Str {
+  closed        | "\nHello.\n\n"
+  no_body       | "\n"
+  open_body     | "\nFrom: ann@example.com\n \n"
+  open_header   | ""
+  hidden_header | "\nHello.\nFrom root\nX-Status: F\n"
+}
+
+data Section { head: Head, tail: Tail, has_cr_lf: Bool }
+
+fn Section.text(self, number: Int, received_at: Moment) -> Text {
+  date = zone.format("%a %b %e %T %Y", received_at)
+  text = "From {number}@example.com {date}\n{@head.text}{@tail.text}"
+  if @has_cr_lf { text.replace("\n", "\r\n") } else { text }
+}
+
+// Whether the From line of the section at `index` doesn't surely start a message.
+fn is_doubtful_start(sections: [Section], index: Int) -> Bool {
+  (some(above), some(below)) = (sections.get(index - 1), sections.get(index)) else return false
+  match above.tail {
+    :closed | :no_body => below.head is :prose | :missing
+    :open_body => below.head != :author
+    :open_header | :hidden_header => true
+  }
+}
+
+test "both sides of a From line are kept just when it may not start a message" (
+  sections: List<Section>,
+) with scenarios {
+  var contents = "", kept = ""
+  for index, section in sections {
+    text = section.text(index, at("2020-05-01 08:00:00"))
+    contents.add(text)
+    if is_doubtful_start(sections, index)
+        or is_doubtful_start(sections, index + 1)
+        or section.tail == :hidden_header {
+      kept.add(text)
+    }
+  }
+
+  with_archive(contents, () => {
+    write_file("rules", each("", "drop from @example.com\n"))
+    for _ in 0..2 {
+      expect run_command("mail {nothing} --rules rules").exit_code == 0
+      expect read_file("mail") == kept
+    }
+  })
+}
+
+type DaysLater = Int where 0 <= it <= 9
+type Deliveries = List<(DaysLater, Section)> where it.size <= 10
+
+// Dropping a message gives its neighbors new ones, which decide whether they're in doubt.
+test "however messages are joined, pruning after each costs nothing that pruning once keeps" (
+  deliveries: Deliveries,
+) with scenarios {
+  options = "--recent 0 --days 2 --weeks 1 --months 1"
+  with_archive("", () => {
+    var texts = List<Text>()
+    for number, (days, section) in deliveries {
+      scenarios.move_clock(24h * days)
+      text = section.text(number, Clock.now())
+      write_file("mail", ((read_file("mail") else panic("the archive is gone")).bytes) + text)
+      texts.push(text)
+      expect run_command("mail {options}").exit_code == 0
+    }
+
+    write_file("all", texts.join(""))
+    expect run_command("all {options}").exit_code == 0
+    (some(nightly), some(once)) = (read_file("mail"), read_file("all")) else panic("one is gone")
+    for text in texts { expect nightly.contains(text) or not once.contains(text) }
   })
 }
