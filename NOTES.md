@@ -61,7 +61,10 @@
   So these don't: "From" and a tab, an unusual From line that has no header or is joined to another line,
   and a From line that's joined to a quoting `>` or, if it has no time, to a space in a subject.
 - A whole message that's pasted into another, From line and all, is a message of its own, unless it's
-  quoted or inside a Content-Length.
+  quoted or inside a Content-Length, or the next rule puts it in doubt.
+- A From line with no empty line just above it starts a message only if it's outside any header, and the
+  header below it has a From field. Otherwise it's as if it had no header. A line of spaces isn't empty,
+  and the header of a second message that one may hold counts as a header.
 - A message after the first that has no header is kept and reported, and takes no other's place. It may
   be the end of the message before it, so that one is kept too, and reported unless it's flagged or matches
   a `keep` rule. A header needs a Date, From, Message-ID, Received, Return-Path, Status, Subject or To

@@ -4,11 +4,11 @@ import file_details
 import io
 import system { Disk, FileTime }
 import tasks
-import extra/mbox
 import ./matching { Matcher }
 import ./message { Summary }
 import ./retention { Verdict, kept_indexes }
 import ./rules { Rule }
+import ./splitting { Splitter }
 
 // A message, and its place in the file. That runs from its From line up to the next one.
 pub data Entry { start: Size, end: Size, summary: Summary }
@@ -57,39 +57,58 @@ pub data InUse {}
 // Another program has the archive's dot-lock, or has left it behind.
 pub data DotLocked { lock: Path }
 
+// The archive's bytes, for one pass through them. `chunk` has those that were read last, up to
+// `end`.
+pub type Source { file: read io.File, chunk: List<u8> = [], end: Size = 0 }
+
+pub fn Source.next_chunk(edit self) -> List<u8>? {
+  @chunk = try @file.next_at(edit @end)
+  @chunk
+}
+
+// Returns `size` bytes from anywhere in the file, or fewer if it ends first.
+pub fn Source.bytes_at(self, at: Size, size: Size) -> List<u8> {
+  offset = at - (@end - @chunk.size)
+  if @chunk.slice(offset, offset + size) is some(bytes) { return bytes }
+
+  var bytes = List.filled(size, u8(0))
+  bytes.truncate(@file.read_at(at, edit bytes))
+  bytes
+}
+
 // Only one message is in memory at a time.
 fn read_entries(file: io.File, edit matcher: Matcher) -> List<Entry> {
   claim if succeeds { leaves_no_gap(result) and cuts_no_message(result) }
 
   // The reader gets to the end of the file, since the copy would lack whatever it hadn't reached.
-  claim if succeeds { last mbox.Reader.next returned none }
+  claim if succeeds { last Splitter.next returned none }
 
   // Each message that it gives is summarized once, and the entries follow those summaries.
-  claim before message.summarize(given, _, used) {
-    last mbox.Reader.next returned some(next)
-      and given == next
+  claim before message.summarize(given, above, used) {
+    last Splitter.next returned some(next)
+      and given == next.message
+      and above == next.above
       and used.rules == (old matcher).rules
   }
 
-  claim if succeeds { mbox.Reader.next.calls.size == result.size + 1 }
+  claim if succeeds { Splitter.next.calls.size == result.size + 1 }
   claim if succeeds {
     result.size == message.summarize.calls.size and every index, call in message.summarize.calls {
       call.result is some(summary) and stands_for(result[index], summary)
     }
   }
 
-  var reader = message.new_reader(), at: Size = 0, start: Size = 0, entries = List<Entry>()
-  while reader.next(() => file.next_at(edit at)) is some(next) {
+  var splitter = Splitter(), source = Source { file }, start: Size = 0, entries = List<Entry>()
+  while splitter.next(edit source) is some(next) {
     invariant leaves_no_gap(entries) and start == (entries.last()?.end else 0)
 
-    end = reader.offset()
-    summary = message.summarize(next, is_first: start == 0, edit matcher)
+    summary = message.summarize(next.message, next.above, edit matcher)
     if summary.doubt == :may_be_fragment and edit entries.last() is some(previous) {
       previous.summary.keep_with_fragment()
     }
 
-    entries.push(Entry { start, end, summary })
-    start = end
+    entries.push(Entry { start, end: next.end, summary })
+    start = next.end
   }
 
   entries

@@ -112,6 +112,28 @@ fn is_usual_field(field: [u8]) -> Bool {
     or usual_names.any(usual => name.equals_no_case_ascii(usual))
 }
 
-// Whether a message lacks a header. The reader has then probably cut it off the message before it,
-// at an unquoted From line in that one's body.
-pub fn may_be_fragment(fields: [[u8]]) -> Bool { not fields.any(field => is_usual_field(field)) }
+// What's just above a From line.
+pub type Above = start_of_file | empty_line | body | header
+
+// Whether a message's last line is in its header, or in that of a message that it may hide.
+pub fn ends_in_header(bytes: [u8]) -> Bool {
+  var start: Size = 0, last_empty_line: Size? = none
+  while start < bytes.size {
+    if starts_with_empty_line(bytes[start..]) { last_empty_line = start }
+    start = line_end(bytes, start) + 1
+  }
+
+  last_paragraph = last_empty_line else return true
+  may_hide_another(bytes[last_paragraph..])
+}
+
+// Whether the reader may have cut a message off the one before it, at an unquoted From line inside
+// that one. `fields` are those below the From line.
+pub fn may_be_fragment(above: Above, fields: [[u8]]) -> Bool {
+  match above {
+    :start_of_file => false
+    :empty_line => not fields.any(field => is_usual_field(field))
+    :body => header.first_value(fields, "From") is none
+    :header => true
+  }
+}

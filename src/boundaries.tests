@@ -45,6 +45,9 @@ test "a From line that's quoted, or is only a subject's last words, doesn't coun
 
 test "any one of the usual fields makes a header" {
   name = each("Date", "From", "Message-ID", "Received", "Return-Path", "Status", "TO", "x-uid")
-  expect not may_be_fragment(header.fields("broken\n{name}{each(":", " :")} 1\n\nHi\n"))
-  expect may_be_fragment(header.fields("{name}\n\n{name}: 1\n"))
+  expect not may_be_fragment(
+    :empty_line,
+    header.fields("broken\n{name}{each(":", " :")} 1\n\nHi\n"),
+  )
+  expect may_be_fragment(:empty_line, header.fields("{name}\n\n{name}: 1\n"))
 }

@@ -36,7 +36,7 @@ spec fn is_field_of(bytes: [u8], field: [u8]) -> Bool {
   }
 }
 
-spec fn is_named(field: [u8], name: Str) -> Bool {
+pub spec fn is_named(field: [u8], name: Str) -> Bool {
   field.has(':') and field.cut(':').0.trim_end().equals_no_case_ascii(name)
 }
 

@@ -130,10 +130,13 @@ test "mail that was appended to an unfinished message isn't dropped with it" wit
   ancient = stored("2020-05-01 08:00:00", "Ancient")
   from_line_size = ancient.cut('\n').0.size + 1
   torn = ancient[..each(from_line_size..ancient.size)]
-  arrival = stored("2027-01-06 08:00:00", "New")
+  author = each("", "From: bob@example.com\n")
+  arrival = stored("2027-01-06 08:00:00", "New", author)
   with_archive(torn + arrival, () => {
     expect run_command("mail {tiers}").exit_code == 0
-    expect read_file("mail") == if torn.ends_with("\n") { arrival } else { torn + arrival }
+    is_told_apart =
+      torn.ends_with(if author == "" { "\n\n" } else { "\n" }) and torn.contains("\n\n")
+    expect read_file("mail") == if is_told_apart { arrival } else { torn + arrival }
   })
 }
 
@@ -166,7 +169,7 @@ test "appended mail is kept, however it's written and wherever the file was torn
   arrival = "{from_line}\nX-Status: F\n\nHello.\n\n".replace("\n", ending)
   with_archive(torn + arrival, () => {
     expect run_command("mail {tiers}").exit_code == 0
-    is_told_apart = torn.ends_with("\n") and ending != "\r"
+    is_told_apart = torn.ends_with("\n\n") and ending != "\r"
     expect read_file("mail") == if is_told_apart { arrival } else { torn + arrival }
   })
 }
@@ -307,7 +310,7 @@ fn Piece.last_line(self) -> List<u8> { concat(["x", @noise.filter(byte => byte !
 
 fn Piece.bytes(self) -> List<u8> {
   received_at = if @is_old { "2020-05-01 08:00:00" } else { "2027-01-06 08:00:00" }
-  text = stored(received_at, "Odd", @oddity.header, @oddity.body)
+  text = stored(received_at, "Odd", "From: ann\n{@oddity.header}", @oddity.body)
   concat([if @has_cr_lf { text.replace("\n", "\r\n") } else { text }, @last_line()])
 }
 
@@ -315,7 +318,7 @@ fn Piece.bytes(self) -> List<u8> {
 fn Piece.is_kept(self) -> Bool { not @is_old or boundaries.may_hide_another(@last_line()) }
 
 test "kept messages keep their order and their bytes" (pieces: List<Piece>) with scenarios {
-  unfinished = "From ann@example.com Wed Jan  6 08:00:00 2027\nSubject: No line ending"
+  unfinished = "From ann@example.com Wed Jan  6 08:00:00 2027\nFrom: ann\nSubject: No line ending"
   with_archive(concat([pieces.flat_map(piece => piece.bytes()), unfinished]), () => {
     expect run_command("mail {tiers}").exit_code == 0
     kept = pieces.filter(piece => piece.is_kept()).flat_map(piece => piece.bytes())
@@ -1262,7 +1265,8 @@ test "however messages are joined, pruning after each costs nothing that pruning
     for number, (days, section) in deliveries {
       scenarios.move_clock(24h * days)
       text = section.text(number, Clock.now())
-      write_file("mail", ((read_file("mail") else panic("the archive is gone")).bytes) + text)
+      before = read_file("mail") else panic("the archive is gone")
+      write_file("mail", "{before}{text}")
       texts.push(text)
       expect run_command("mail {options}").exit_code == 0
     }

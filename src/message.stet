@@ -1,8 +1,7 @@
 // Reads what the program needs to know from one message.
-import system
 import time
 import extra/mbox
-import ./boundaries
+import ./boundaries { Above }
 import ./header
 import ./matching { Matcher }
 import ./retention { Mail }
@@ -25,14 +24,6 @@ pub fn Summary.keep_with_fragment(edit self) {
   @doubt = :may_go_on
 }
 
-// Returns a reader of the messages that `summarize` takes.
-pub fn new_reader() -> mbox.Reader {
-  var reader = mbox.Reader.new()
-  reader.max_message_bytes = system.no_limit
-  reader.keeps_quoting = true  // `may_hide_another` has to tell ">From " from "From ".
-  reader
-}
-
 // Programs that have no date to write use the start of 1970, in any time zone, or an earlier one.
 // Git uses this one.
 const git_placeholder = Moment.from_seconds(1_000_684_800)  // 2001-09-17T00:00:00Z
@@ -47,7 +38,7 @@ fn is_too_late(moment: Moment, fields: [[u8]]) -> Bool {
   header.own_date(fields) is some(date) and moment - date > 720h
 }
 
-pub fn summarize(message: mbox.Message, is_first: Bool, edit matcher: Matcher) -> Summary {
+pub fn summarize(message: mbox.Message, above: Above, edit matcher: Matcher) -> Summary {
   // No flag is missed, whatever else the header holds.
   claim if header.has_flag(message.bytes) {
     result.mail.is_protected or result.mail.received_at is none
@@ -55,6 +46,14 @@ pub fn summarize(message: mbox.Message, is_first: Bool, edit matcher: Matcher) -
 
   // Nor is a second message, flagged or not, that the reader has joined to this one.
   claim if boundaries.has_inner_header(message.bytes) { result.doubt is not none }
+
+  // A From line that's inside a header, or that has text above it and no From field below, is never
+  // taken for the start of a message.
+  claim if above == :header
+      or (above == :body
+        and not header.fields(message.bytes).any(field => header.is_named(field, "From"))) {
+    result.doubt == :may_be_fragment and result.mail.received_at is none
+  }
 
   // The rules are tried once, on this message. A `keep` rule protects it whatever else is so.
   claim before Matcher.try_rules(tried, sender, fields) {
@@ -106,7 +105,7 @@ pub fn summarize(message: mbox.Message, is_first: Bool, edit matcher: Matcher) -
   matches = matcher.try_rules(message.sender, fields)
 
   // With no time, this is kept, and takes no real message's place.
-  if not is_first and boundaries.may_be_fragment(fields) {
+  if boundaries.may_be_fragment(above, fields) {
     mail = Mail { received_at: none, is_protected: true }
     return Summary { mail, doubt: :may_be_fragment, sender, subject }
   }

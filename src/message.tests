@@ -4,11 +4,12 @@ import ./helpers { at }
 const separator = "From ann@example.com Mon Jan  4 10:00:00 2027"
 
 fn summary_of(text: Str) -> Summary {
-  var reader = new_reader(), input: List<u8>? = copy text.bytes
+  var reader = mbox.Reader.new(), input: List<u8>? = copy text.bytes
+  reader.keeps_quoting = true
   message = reader.next(() => input.take()) else panic("a test has no message")
   expect reader.offset() == text.size
   var matcher = Matcher([])
-  summarize(message, is_first: false, edit matcher)
+  summarize(message, :empty_line, edit matcher)
 }
 
 fn is_protected(text: Str) -> Bool { summary_of("{separator}\n{text}").mail.is_protected }
@@ -58,7 +59,7 @@ test "a flag is found whatever the line above it holds" (noise: List<u8>) {
   line = noise.filter(byte => byte != '\n')
   bytes = concat(["x", line, "\nX-Status: F\n\nHello.\n"])
   var matcher = Matcher([])
-  expect summarize(mbox.Message { bytes }, is_first: false, edit matcher).mail.is_protected
+  expect summarize(mbox.Message { bytes }, :empty_line, edit matcher).mail.is_protected
 }
 
 test "a placeholder date is no receipt time" {
