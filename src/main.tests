@@ -1277,3 +1277,39 @@ test "however messages are joined, pruning after each costs nothing that pruning
     for text in texts { expect nightly.contains(text) or not once.contains(text) }
   })
 }
+
+const pasted_offer = """
+  See below.
+
+  From eve@example.com Sun May  3 08:00:00 2020
+  From: eve@example.com
+  Subject: Offer
+
+  400 a month?
+
+  So we agree on 500.
+
+  """
+
+test "a pasted message inside a Content-Length stays, before two empty lines or a torn From line"
+    with scenarios {
+  header = "X-Status: F\nContent-Length: {pasted_offer.size}\n"
+  letters = [
+    stored("2020-05-04 08:00:00", "Contract", header, pasted_offer),
+    "\n",
+    stored("2020-05-05 08:00:00", "Contract again", header, pasted_offer),
+    "From cy@example.com Mon Ju",
+  ]
+
+  with_archive(lunch_and_minutes() + letters.join(""), () => {
+    expect run_command("mail {monthly} -n") == CommandResult {
+      stdout: minutes_listed,
+      stderr: """
+        3\tkept: may hold a second message\t2020-05-04T08:00:00Z\tann@example.com\tContract
+        4\tkept: may hold a second message\t2020-05-05T08:00:00Z\tann@example.com\tContract again
+        would keep 3 messages and drop 1
+
+        """,
+    }
+  })
+}
