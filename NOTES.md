@@ -62,6 +62,8 @@
   and a From line that's joined to a quoting `>` or, if it has no time, to a space in a subject.
 - A whole message that's pasted into another, From line and all, is a message of its own, unless it's
   quoted or inside a Content-Length, or the next rule puts it in doubt.
+- A Content-Length is correct if, past any empty lines, the file ends there or "From " comes next, or a
+  torn start of that. All that it covers is one message. If the field is repeated, the last one counts.
 - A From line with no empty line just above it starts a message only if it's outside any header, and the
   header below it has a From field. Otherwise it's as if it had no header. A line of spaces isn't empty,
   and the header of a second message that one may hold counts as a header.

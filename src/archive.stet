@@ -76,6 +76,17 @@ pub fn Source.bytes_at(self, at: Size, size: Size) -> List<u8> {
   bytes
 }
 
+// Returns the place of the first such byte from `start` on, or else the end of the file.
+pub fn Source.find_where(self, start: Size, is_wanted: fn(u8) -> Bool) -> Size {
+  var at = start
+  loop {
+    bytes = @bytes_at(at, max(at - start, 100))
+    if bytes.is_empty() { return at }
+    if bytes.find_where(is_wanted) is some(index) { return at + index }
+    at += bytes.size
+  }
+}
+
 // Only one message is in memory at a time.
 fn read_entries(file: io.File, edit matcher: Matcher) -> List<Entry> {
   claim if succeeds { leaves_no_gap(result) and cuts_no_message(result) }

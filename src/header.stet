@@ -191,6 +191,18 @@ pub fn own_date(fields: [[u8]]) -> Moment? {
   parsed.moment() else local.date.at(local.time)
 }
 
+// Returns the body's size by the last Content-Length field, which is the one that extra/mbox uses.
+pub fn content_length(fields: [[u8]]) -> Size? {
+  for field in reverse fields {
+    (name, value) = split_field(field) else continue
+    if name.equals_no_case_ascii("Content-Length") {
+      return Size.of(try value.trim().parse_digits(10))
+    }
+  }
+
+  none
+}
+
 // Returns the first address in the From field, as it's written.
 pub fn author(fields: [[u8]]) -> Text? {
   for field in fields {

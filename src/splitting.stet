@@ -4,11 +4,16 @@ import system
 import extra/mbox
 import ./archive { Source }
 import ./boundaries { Above }
+import ./header
 
 // A message, with what's above its From line and where in the file it ends.
 pub data Part { message: mbox.Message, above: Above, end: Size }
 
-pub type Splitter { reader: mbox.Reader, above: Above = :start_of_file }
+pub type Splitter {
+  reader: mbox.Reader,
+  above: Above = :start_of_file,
+  pending_length: Size? = none,  // The Content-Length of a header that a From line has cut short.
+}
 
 pub fn Splitter.new() -> Splitter {
   var reader = mbox.Reader.new()
@@ -21,11 +26,64 @@ fn follows_empty_line(source: Source, at: Size) -> Bool {
   source.bytes_at(at - 3, 3) is [_, '\n', '\n'] | ['\n', '\r', '\n']
 }
 
+// Returns where the text of the From line at `start` begins and ends. The file's first may have
+// blank lines above it.
+fn find_from_line(source: Source, start: Size) -> (Size, Size) {
+  first = source.find_where(start, byte => not byte.is_space())
+  (first, source.find_where(first, byte => byte == '\n'))
+}
+
+// Whether `at` is in the file, and past any empty lines, either the file ends or a From line
+// begins. That line may be torn anywhere, and have a line ending or the next delivery after the
+// tear.
+fn can_end_message(source: Source, at: Size) -> Bool {
+  if source.bytes_at(at - 1, 1).is_empty() { return false }
+
+  ahead = source.bytes_at(source.find_where(at, byte => byte is not '\r' | '\n'), "FromFrom ".size)
+  ["", "F", "Fr", "Fro", "From"].any(torn => {
+    rest = ahead.strip_prefix(torn) else return false
+    rest is [] | ['\r' | '\n', ..] or rest.starts_with("From ")
+  })
+}
+
+// If the message at `start` was cut at a From line that's inside its Content-Length, reads the rest
+// of it. The library only trusts a length that has a whole From line right after it.
+fn Splitter.read_to_length(
+  edit self,
+  start: Size,
+  edit message: mbox.Message,
+  edit source: Source,
+) {
+  fields = header.fields(message.bytes)
+  carried = @pending_length.take()
+  length = (header.content_length(fields) else carried) else return
+
+  header_start = find_from_line(source, start).1 + 1
+  header_end = header_start + fields.sum(field => field.size + 1)
+  body_start = match source.bytes_at(header_end, 2) {
+    ['\n', ..] => header_end + 1
+    ['\r', '\n'] => header_end + 2
+    else => {
+      @pending_length = length
+      return
+    }
+  }
+
+  body_end = Size.of(body_start + length) else return
+  if body_end <= @reader.offset() or not can_end_message(source, body_end) { return }
+
+  while @reader.offset() < body_end and @reader.next(() => source.next_chunk()) is not none {}
+  message.bytes = source.bytes_at(header_start, @reader.offset() - header_start)
+}
+
 // Returns the next message, or none at the end of the file.
 pub fn Splitter.next(edit self, edit source: Source) -> Part? {
   claim if succeeds and result is none { last mbox.Reader.next returned none }
 
-  message = try @reader.next(() => source.next_chunk())
+  start = @reader.offset()
+  var message = try @reader.next(() => source.next_chunk())
+  @read_to_length(start, edit message, edit source)
+
   end = @reader.offset()
   below: Above = if follows_empty_line(source, end) {
     :empty_line
