@@ -1368,3 +1368,12 @@ test "a Content-Length that ends anywhere else joins no messages" with scenarios
     expect run_command("mail {tiers}").stderr == "kept 0 messages and dropped 2\n"
   })
 }
+
+test "a rules file whose lines end in CR alone is refused, even after a comment" with scenarios {
+  statement = sent_by("s@bank.example", "2020-05-02 08:00:00", "Statement")
+  with_archive(stored("2020-05-01 08:00:00", "Lunch") + statement, () => {
+    write_file("rules", "# My rules\rkeep from @bank.example\r")
+    result = run_command("mail {monthly} --rules rules -n")
+    expect result.exit_code == 2 and result.stdout == "" and result.stderr.contains("line 1")
+  })
+}
