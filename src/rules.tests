@@ -77,3 +77,36 @@ test "any subject is read whole, or refused" (noise: List<u8>) {
     expect refusal(contents) == (1, :not_utf8)
   }
 }
+
+table Line | text: Str {
+  comment  | "# mine"
+  blank    | " "
+  keep     | "keep subject a"
+  drop     | "drop has b"
+}
+
+table Ending | text: Str {
+  lf         | "\n"
+  cr_lf      | "\r\n"
+  cr         | "\r"
+}
+
+test "however its lines end, a file gives every rule that an editor shows, or is refused" (
+  lines: List<(Line, Ending)>,
+) {
+  contents = lines.map(((line, ending)) => "{line.text}{ending.text}").join("")
+
+  var line_number = 1, follows_cr = false
+  for (line, ending) in lines {
+    if follows_cr and line != :blank {
+      expect refusal(contents)?.0 == line_number
+      return
+    }
+
+    follows_cr = ending == :cr
+    if not follows_cr { line_number += 1 }
+  }
+
+  expect parse("rules", contents).map(rule => rule.action.name)
+    == lines.filter(((line, _)) => line is :keep | :drop).map(((line, _)) => line.name)
+}
