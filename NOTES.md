@@ -80,6 +80,7 @@
   dropped, or matches an earlier rule too.
 - In a rules file, a comment has to be UTF-8 too. A tab inside a `from`, `to` or `has` value is as bad
   as a space, and a `subject` value with a tab inside it matches nothing.
+- A line of a rules file is bad if it has a CR with anything but white space after it, even in a comment.
 - A domain is what follows the last `@`. It can't be empty, begin with a dot or hold a quotation mark.
 - Quotation marks in an address don't count for a match, so `"ann"@example.com` is `ann@example.com`.
   Comments, and spaces around its dots and its `@`, aren't part of an address, and aren't listed.

@@ -18,6 +18,7 @@ pub data Rule { line_number: Size, action: Action, pattern: Pattern }
 
 pub table Mistake  | text: LogLine {
   not_utf8         | "it isn't UTF-8"
+  text_after_cr    | "it has a CR with more text after it, and lines have to end in LF or CR LF"
   unknown_action   | "a rule begins with keep, bulk or drop"
   unknown_test     | "the second word has to be from, to, subject, label or has"
   no_value         | "the rule has no value"
@@ -40,6 +41,7 @@ fn cut_word(text: Str) -> (Str, Str) {
 // Returns none for a blank line or a comment.
 fn parse_line(line: [u8], line_number: Size) -> Rule? fails Mistake {
   text = line.trim().utf8() else fail Mistake.not_utf8
+  if line.trim_end().has('\r') { fail Mistake.text_after_cr }
   if text.is_empty() or text.starts_with("#") { return none }
 
   (first, rest) = cut_word(text)

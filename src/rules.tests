@@ -71,10 +71,10 @@ test "a line that isn't UTF-8 is bad, even a comment, unless an earlier one is" 
 test "any subject is read whole, or refused" (noise: List<u8>) {
   value = concat(["x", noise.filter(byte => byte != '\n'), "x"])
   contents = concat(["keep subject ", value])
-  if value.utf8() is some(text) {
-    expect parse("rules", contents) == [rule(1, :keep, :subject, text.lower_ascii())]
-  } else {
-    expect refusal(contents) == (1, :not_utf8)
+  match value.utf8() {
+    none => expect refusal(contents) == (1, :not_utf8)
+    some(text) if text.has('\r') => expect refusal(contents) == (1, :text_after_cr)
+    some(text) => expect parse("rules", contents) == [rule(1, :keep, :subject, text.lower_ascii())]
   }
 }
 
