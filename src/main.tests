@@ -1377,3 +1377,13 @@ test "a rules file whose lines end in CR alone is refused, even after a comment"
     expect result.exit_code == 2 and result.stdout == "" and result.stderr.contains("line 1")
   })
 }
+
+test "a drop rule for an address with nothing in its quotation marks takes just that"
+    with scenarios {
+  prize = thunderbird("2020-05-02 08:00:00", "Prize", "From: Prize <\"\"@example.com>\n")
+  with_archive(stored("2020-05-01 08:00:00", "Lunch") + prize, () => {
+    write_file("rules", "drop from \"\"@example.com\n")
+    expect run_command("mail {monthly} --rules rules -n").stdout
+      == "2\tdropped by line 1\t2020-05-02T08:00:00Z\t\"\"@example.com\tPrize\n"
+  })
+}
