@@ -164,3 +164,28 @@ test "a rule matches whatever the other fields hold" (noise: List<u8>) {
   message = concat(["{name}:", line, "\n{name}: a@b\n{name}:", line, "\n\n"])
   expect meets(test, "a@b", message, line.utf8_lossy())
 }
+
+// What an address may have before its domain. Two are the same mailbox if their names are.
+table LocalPart   | written: Str | name: Str {
+  plain           | "ab"         | "ab"
+  quoted          | `"AB"`       | "ab"
+  empty           | `""`         | ""
+  at_sign         | `"@ab"`      | "@ab"
+  with_quote      | `"a\"b"`     | `a"b`
+  with_backslash  | `"a\\b"`     | `a\b`
+  with_two_quotes | `"a\"\"b"`   | `a""b`
+}
+
+test "a rule for a sender as it's listed matches that address, and no other" {
+  (ruled, sent) = (each(LocalPart.all), each(LocalPart.all))
+  domain = each("bank.example", "mail.bank.example")
+  (test, name) = each((Test.from, "From"), (Test.to, "To"))
+  listed = header.author(["From: <{ruled.written}@bank.example>"]) else panic("it isn't listed")
+
+  var matcher = Matcher(Action.all.map(action => rule(action, test, listed)))
+  message = "{name}: Ann <{sent.written}@{domain}>\n\n"
+  is_same = ruled.name == sent.name and domain == "bank.example"
+  expect matcher.try_rules("-", header.fields(message))
+    == if is_same { Matches { keep: true, bulk: true, drop_line: 1 } } else { Matches {} }
+  expect meets(test, "@bank.example", message)
+}
