@@ -25,6 +25,7 @@
 10. If the rules file can't be read or has a bad line, nothing is listed or changed.
 11. Adding a `drop` rule never costs me a message that it doesn't match.
 12. With no `drop` rule, the same mail is kept and listed as before there were such rules.
+13. A `drop` rule for one address never costs me mail from another.
 
 ## Other rules
 - The recent window has an option of its own, `--recent`, and is 30 days unless that's given. `--days`
@@ -83,7 +84,9 @@
 - A line of a rules file is bad if it has a CR with anything but white space after it, even in a comment.
 - A domain is what follows the last `@`. It can't be empty, begin with a dot or hold a quotation mark.
 - Quotation marks in an address don't count for a match, so `"ann"@example.com` is `ann@example.com`.
-  Comments, and spaces around its dots and its `@`, aren't part of an address, and aren't listed.
+  One after a backslash does. `""@example.com` is one address, since only a value that's written
+  beginning with `@` covers a domain.
+- Comments, and spaces around its dots and its `@`, aren't part of an address, and aren't listed.
 - Every comma separates Gmail's labels, even inside quotation marks. A label that's folded with a tab
   has a space there.
 - If nothing is dropped, the archive isn't rewritten. If everything is, it's left as an empty file.

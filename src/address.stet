@@ -8,6 +8,17 @@ pub fn domain_of(address: Str) -> Str? {
   if domain.is_empty() or domain.starts_with(".") or domain.has('"') { none } else { domain }
 }
 
+// Takes off the quotation marks, apart from those that a backslash makes part of the name.
+pub fn without_quotes(address: Str) -> Text {
+  var plain = "", is_escaped = false
+  for char in address.chars {
+    if char != '"' or is_escaped { plain.push_char(char) }
+    is_escaped = char == '\\' and not is_escaped
+  }
+
+  plain
+}
+
 // Returns the addresses in an unfolded value, leaving out anything that has no domain.
 pub fn all_in(value: [u8]) -> List<Text> {
   var addresses = List<Text>()

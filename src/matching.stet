@@ -102,7 +102,7 @@ pub fn Matcher.new(rules: [Rule]) -> Matcher {
 // Adds each address in an unfolded value, its domain, and the domains above that.
 fn Matcher.add_addresses(self, test: Test, value: [u8], edit found: List<Pattern>) {
   for whole in address.all_in(value) {
-    found.push(Pattern(test, whole))
+    found.push(Pattern.of_address(test, whole))
 
     var rest = address.domain_of(whole)
     while rest is some(domain) {

@@ -6,12 +6,20 @@ pub type Action = keep | bulk | drop
 pub type Test = from | to | subject | label | has
 
 // A test, and a value that's spelled so that two which mean the same are equal.
-pub data Pattern { test: Test, value: Text }
+pub data Pattern { test: Test, value: Text, is_domain: Bool = false }
 
+// Returns the pattern that a rule's value stands for.
 pub fn Pattern.new(test: Test, written: Str) -> Pattern {
-  value = written.lower_ascii()
-  is_quoted_address = test is :from | :to and value.has('"')
-  Pattern { test, value: if is_quoted_address { value.replace("\"", "") } else { value } }
+  claim if result.is_domain { written.starts_with("@") }
+
+  if test is not :from | :to { return Pattern { test, value: written.lower_ascii() } }
+  if written.find_last('@') != 0 { return Pattern.of_address(test, written) }
+  Pattern { test, value: written.lower_ascii(), is_domain: true }
+}
+
+pub fn Pattern.of_address(test: Test, whole: Str) -> Pattern {
+  value = whole.lower_ascii()
+  Pattern { test, value: if value.has('"') { address.without_quotes(value) } else { value } }
 }
 
 pub data Rule { line_number: Size, action: Action, pattern: Pattern }

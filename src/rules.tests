@@ -1,5 +1,6 @@
 fn rule(line_number: Size, action: Action, test: Test, value: Str) -> Rule {
-  Rule { line_number, action, pattern: Pattern { test, value } }
+  is_domain = test is :from | :to and value.starts_with("@")
+  Rule { line_number, action, pattern: Pattern { test, value, is_domain } }
 }
 
 fn refusal(contents: [u8]) -> (Size, Mistake)? {
