@@ -1387,3 +1387,29 @@ test "a drop rule for an address with nothing in its quotation marks takes just 
       == "2\tdropped by line 1\t2020-05-02T08:00:00Z\t\"\"@example.com\tPrize\n"
   })
 }
+
+fn with_dates_in_utc() -> Text {
+  dates = [
+    ("Fri May  1 08:00:00 2020", "Lunch"),
+    ("Sat May  2 08:00:00 GMT 2020", "Two"),
+    ("Sun May  3 08:00:00 2020 UTC", "Three"),
+    ("Mon May  4 08:30 2020", "Four"),
+    ("Tue May  5 08:00:00 PST 2020", "Five"),
+  ]
+
+  dates.map(((date, name)) => "From bob@example.com {date}\nSubject: {name}\n\nHello\n\n").join("")
+}
+
+test "a From line that says GMT or UTC, or gives no seconds, has a receipt time" with scenarios {
+  with_archive(with_dates_in_utc(), () => {
+    expect run_command("mail {monthly} -n") == CommandResult {
+      stdout: """
+        2\tone per month\t2020-05-02T08:00:00Z\tbob@example.com\tTwo
+        3\tone per month\t2020-05-03T08:00:00Z\tbob@example.com\tThree
+        4\tone per month\t2020-05-04T08:30:00Z\tbob@example.com\tFour
+
+        """,
+      stderr: "5\tkept: no receipt time\t-\tbob@example.com\tFive\nwould keep 2 messages and drop 3\n",
+    }
+  })
+}
