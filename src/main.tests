@@ -1413,3 +1413,39 @@ test "a From line that says GMT or UTC, or gives no seconds, has a receipt time"
     }
   })
 }
+
+// A zone with no hours gives no time.
+table ZoneWord | text: Str | hours: Int? {
+  unnamed      | ""        | 0
+  gmt          | "GMT"     | 0
+  utc          | "UTC"     | 0
+  offset       | "+0200"   | 2
+  pacific      | "PST"     | none
+  universal    | "UT"      | none
+  shifted_gmt  | "GMT+2"   | none
+  two_zones    | "GMT PST" | none
+}
+
+test "a From line's time is the same however it's plainly written" (
+  written_zone: ZoneWord,
+  seconds: u32,
+  has_seconds: Bool,
+  is_zone_last: Bool,
+) with scenarios {
+  local = at("1980-01-01 00:00:00") + Duration.from_seconds(seconds / 4)
+  sender = each("ann@example.com", "", "GMT", "ann 10:00 UTC")
+  clock = zone.format(if has_seconds { "%a %b %e %T" } else { "%a %b %e %H:%M" }, local)
+  year = zone.format("%Y", local)
+  rest = if is_zone_last { "{year} {written_zone.text}" } else { "{written_zone.text} {year}" }
+  message = "From {sender} {clock} {rest}{each("\n", "\r\n")}Subject: Hi\n\nHello.\n\n"
+
+  with_archive("\n{message}{message}", () => {
+    listed = run_command("mail {nothing} -n")
+    if written_zone.hours is some(hours) {
+      shown = zone.format(if has_seconds { "%FT%TZ" } else { "%FT%H:%M:00Z" }, local - 1h * hours)
+      expect listed.stdout == [1, 2].map(n => "{n}\ttoo old\t{shown}\t{sender}\tHi\n").join("")
+    } else {
+      expect listed.stdout == "" and listed.stderr.count("kept: no receipt time") == 2
+    }
+  })
+}
