@@ -50,7 +50,8 @@
   has bit 0x2. If a field is repeated, any of them counts. The mark never drops a message that's flagged,
   matches a `keep` rule, is recent or is the earliest of all.
 - X-Evolution's number is in hexadecimal, and comes after the last dash that's before any semicolon.
-- A From line's date is in UTC unless it has a numeric offset. One that can't be read, as with a zone
+- A From line's date is in UTC unless it has a numeric offset. It may say `GMT` or `UTC`, in capitals,
+  before or after the year, and missing seconds are zero. One that can't be read, as with another zone
   name such as PST, is no receipt time. Nor is a placeholder: any date before 1971, or git's.
 - The weekly and the monthly tier usually begin partway through a week or a month. That part counts
   as the first of the N.

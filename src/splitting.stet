@@ -33,6 +33,32 @@ fn find_from_line(source: Source, start: Size) -> (Size, Size) {
   (first, source.find_where(first, byte => byte == '\n'))
 }
 
+fn from_line_at(source: Source, start: Size) -> List<u8> {
+  (first, end) = find_from_line(source, start)
+  source.bytes_at(first, end - first)
+}
+
+// Reads a From line that says GMT or UTC or gives no seconds, by spelling it as the library needs.
+// Only its last three words can be the time, the zone and the year.
+fn read_plain_date(line: [u8], edit message: mbox.Message) {
+  words = line.words().list()
+  var respelled = List<u8>()
+  for index, word in words {
+    from_end = words.size - index
+    is_utc = from_end <= 2 and (word == "GMT" or word == "UTC")
+    lacks_seconds =
+      from_end is 2 | 3 and word[0].is_digit() and word.count(byte => byte == ':') == 1
+    respelled.extend(if is_utc { "+0000".bytes } else { word })
+    respelled.extend(if lacks_seconds { ":00 " } else { " " })
+  }
+
+  parsed = mbox.parse(respelled) catch mbox.FormatError(_) { return }
+  if parsed is [dated] and dated.received_at is not none {
+    message.sender = dated.sender
+    message.received_at = dated.received_at
+  }
+}
+
 // Whether `at` is in the file, and past any empty lines, either the file ends or a From line
 // begins. That line may be torn anywhere, and have a line ending or the next delivery after the
 // tear.
@@ -82,6 +108,7 @@ pub fn Splitter.next(edit self, edit source: Source) -> Part? {
 
   start = @reader.offset()
   var message = try @reader.next(() => source.next_chunk())
+  if message.received_at is none { read_plain_date(from_line_at(source, start), edit message) }
   @read_to_length(start, edit message, edit source)
 
   end = @reader.offset()
