@@ -1449,3 +1449,22 @@ test "a From line's time is the same however it's plainly written" (
     }
   })
 }
+
+test "an archive that begins with From root is pruned, and that message is kept" with scenarios {
+  with_archive("From root\nSubject: Cron\n\nHello\n\n{with_dates_in_utc()}", () => {
+    expect run_command("mail {monthly} -n") == CommandResult {
+      stdout: """
+        3\tone per month\t2020-05-02T08:00:00Z\tbob@example.com\tTwo
+        4\tone per month\t2020-05-03T08:00:00Z\tbob@example.com\tThree
+        5\tone per month\t2020-05-04T08:30:00Z\tbob@example.com\tFour
+
+        """,
+      stderr: """
+        1\tkept: no receipt time\t-\troot\tCron
+        6\tkept: no receipt time\t-\tbob@example.com\tFive
+        would keep 3 messages and drop 3
+
+        """,
+    }
+  })
+}
