@@ -361,9 +361,14 @@ fn Letter.text(self, number: Int) -> Text {
 fn Letter.is_hidden(self) -> Bool { @opening is :bare_name | :no_time | :after_tear }
 
 test "however its neighbors are written, only old unflagged mail is listed and dropped" (
+  first: Letter,
   rest: List<Letter>,
 ) with scenarios {
-  var letters: List<Letter> = [Letter { opening: :old_date, header: [], has_cr_lf: false }]
+  // The first has no line before it to be joined to.
+  var letters: List<Letter> = [
+    if first.opening == :after_tear { Letter { ..first, opening: :old_date } } else { first },
+  ]
+
   letters.extend(rest)
 
   var contents = "", kept = "", dropped = List<Text>()
@@ -1466,5 +1471,30 @@ test "an archive that begins with From root is pruned, and that message is kept"
 
         """,
     }
+  })
+}
+
+test "an unusual first line starts a message if it's one name, or has a header" with scenarios {
+  (line, header) = each(
+    ("From root", ""),
+    ("From root", "Content-Length: {pasted_offer.size}\n\n{pasted_offer}"),
+    ("\n\nFrom root\r", "To: ann\r\n"),
+    ("From root at home{" ".repeat(300_000)}", "To: ann\n"),
+  )
+  first = "{line}\n{header}\n"
+  with_archive(first + lunch_and_minutes(), () => {
+    write_file("rules", "drop has To\n")
+    result = run_command("mail {nothing} --rules rules")
+    expect result.stderr.starts_with("1\tkept: no receipt time\t-\troot\t\n")
+    expect result.exit_code == 0 and read_file("mail") == first
+  })
+}
+
+test "prose that begins with From, or mail whose lines end in CR, is still no mbox" with scenarios {
+  start = each("From the desk of Ann\n\n", "From root\rTo: ann\r\rHello.\n\n", "From: ann\n\n")
+  with_archive(start + lunch_and_minutes(), () => {
+    result = run_command("mail {nothing}")
+    expect result.exit_code == 1 and result.stderr.contains("isn't an mbox")
+    expect read_file("mail") == start + lunch_and_minutes()
   })
 }
