@@ -69,6 +69,8 @@
 - A From line with no empty line just above it starts a message only if it's outside any header, and the
   header below it has a From field. Otherwise it's as if it had no header. A line of spaces isn't empty,
   and the header of a second message that one may hold counts as a header.
+- The file's first line may be an unusual From line, if it has just one word after "From", as `From root`
+  does, or has a header below it. That message has no receipt time. Any other such file isn't an mbox.
 - A message after the first that has no header is kept and reported, and takes no other's place. It may
   be the end of the message before it, so that one is kept too, and reported unless it's flagged or matches
   a `keep` rule. A header needs a Date, From, Message-ID, Received, Return-Path, Status, Subject or To

@@ -66,6 +66,12 @@ pub fn Source.next_chunk(edit self) -> List<u8>? {
   @chunk
 }
 
+// Makes the next chunk begin at `at`.
+pub fn Source.seek(edit self, at: Size) {
+  @chunk.clear()
+  @end = at
+}
+
 // Returns `size` bytes from anywhere in the file, or fewer if it ends first.
 pub fn Source.bytes_at(self, at: Size, size: Size) -> List<u8> {
   offset = at - (@end - @chunk.size)

@@ -112,6 +112,8 @@ fn is_usual_field(field: [u8]) -> Bool {
     or usual_names.any(usual => name.equals_no_case_ascii(usual))
 }
 
+pub fn lacks_header(fields: [[u8]]) -> Bool { not fields.any(field => is_usual_field(field)) }
+
 // What's just above a From line.
 pub type Above = start_of_file | empty_line | body | header
 
@@ -132,7 +134,7 @@ pub fn ends_in_header(bytes: [u8]) -> Bool {
 pub fn may_be_fragment(above: Above, fields: [[u8]]) -> Bool {
   match above {
     :start_of_file => false
-    :empty_line => not fields.any(field => is_usual_field(field))
+    :empty_line => lacks_header(fields)
     :body => header.first_value(fields, "From") is none
     :header => true
   }

@@ -15,12 +15,14 @@ pub type Splitter {
   pending_length: Size? = none,  // The Content-Length of a header that a From line has cut short.
 }
 
-pub fn Splitter.new() -> Splitter {
+fn new_reader() -> mbox.Reader {
   var reader = mbox.Reader.new()
   reader.max_message_bytes = system.no_limit
   reader.keeps_quoting = true  // `may_hide_another` has to tell ">From " from "From ".
-  Splitter { reader }
+  reader
 }
+
+pub fn Splitter.new() -> Splitter { Splitter { reader: new_reader() } }
 
 fn follows_empty_line(source: Source, at: Size) -> Bool {
   source.bytes_at(at - 3, 3) is [_, '\n', '\n'] | ['\n', '\r', '\n']
@@ -102,12 +104,41 @@ fn Splitter.read_to_length(
   message.bytes = source.bytes_at(header_start, @reader.offset() - header_start)
 }
 
+// Reads the file's first message after the library has refused its From line, as it does "From
+// root". A new reader is given an empty From line of the same size in that one's place.
+fn Splitter.read_unusual_first(edit self, edit source: Source) -> mbox.Message {
+  line = from_line_at(source, 0)
+  rest = line.trim_end().strip_prefix("From ") else fail mbox.FormatError {}
+  if rest.has('\r') { fail mbox.FormatError {} }
+
+  line_end = find_from_line(source, 0).1
+  source.seek(line_end)
+  @reader = new_reader()
+  var stand_in: List<u8>? = "From ".pad_end(line_end).into_bytes()
+  var message = @reader.next(() => stand_in.take() else source.next_chunk())
+    else panic("an empty From line starts a message")
+
+  // With more than a name after "From" and no header, it's probably prose.
+  [name, ..] = rest.words().list() else fail mbox.FormatError {}
+  if name != rest.trim() and boundaries.lacks_header(header.fields(message.bytes)) {
+    fail mbox.FormatError {}
+  }
+
+  message.sender = name.utf8_lossy()
+  message
+}
+
 // Returns the next message, or none at the end of the file.
 pub fn Splitter.next(edit self, edit source: Source) -> Part? {
   claim if succeeds and result is none { last mbox.Reader.next returned none }
 
   start = @reader.offset()
-  var message = try @reader.next(() => source.next_chunk())
+  next = @reader.next(() => source.next_chunk()) catch mbox.FormatError(error) {
+    if start > 0 { fail error }
+    @read_unusual_first(edit source)
+  }
+
+  var message = try next
   if message.received_at is none { read_plain_date(from_line_at(source, start), edit message) }
   @read_to_length(start, edit message, edit source)
 
