@@ -1491,7 +1491,8 @@ test "an unusual first line starts a message if it's one name, or has a header" 
 }
 
 test "prose that begins with From, or mail whose lines end in CR, is still no mbox" with scenarios {
-  start = each("From the desk of Ann\n\n", "From root\rTo: ann\r\rHello.\n\n", "From: ann\n\n")
+  start =
+    each("From the desk of Ann\n\n", "From root\rTo: ann\r\rHello.\n\n", "From: ann\n\n", "\u{c}")
   with_archive(start + lunch_and_minutes(), () => {
     result = run_command("mail {nothing}")
     expect result.exit_code == 1 and result.stderr.contains("isn't an mbox")

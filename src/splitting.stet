@@ -1,5 +1,5 @@
-// Divides the archive into messages. extra/mbox finds the From lines, but doesn't show what's
-// around them, so that's read from the file.
+// Divides the archive into messages. extra/mbox finds the From lines, but doesn't show them or
+// what's around them, so that's read from the file.
 import system
 import extra/mbox
 import ./archive { Source }
@@ -28,16 +28,14 @@ fn follows_empty_line(source: Source, at: Size) -> Bool {
   source.bytes_at(at - 3, 3) is [_, '\n', '\n'] | ['\n', '\r', '\n']
 }
 
-// Returns where the text of the From line at `start` begins and ends. The file's first may have
-// blank lines above it.
-fn find_from_line(source: Source, start: Size) -> (Size, Size) {
-  first = source.find_where(start, byte => not byte.is_space())
-  (first, source.find_where(first, byte => byte == '\n'))
-}
+// Returns the From line of the message at `start`, and where that line's LF is. The file's first
+// may have blank lines above it.
+fn from_line_at(source: Source, start: Size) -> (List<u8>, Size) {
+  first = source.find_where(start, byte => byte is not ' ' | '\t' | '\r' | '\n')
+  if source.bytes_at(first, "From ".size) != "From " { fail mbox.FormatError {} }
 
-fn from_line_at(source: Source, start: Size) -> List<u8> {
-  (first, end) = find_from_line(source, start)
-  source.bytes_at(first, end - first)
+  end = source.find_where(first, byte => byte == '\n')
+  (source.bytes_at(first, end - first), end)
 }
 
 // Reads a From line that says GMT or UTC or gives no seconds, by spelling it as the library needs.
@@ -86,7 +84,7 @@ fn Splitter.read_to_length(
   carried = @pending_length.take()
   length = (header.content_length(fields) else carried) else return
 
-  header_start = find_from_line(source, start).1 + 1
+  header_start = from_line_at(source, start).1 + 1
   header_end = header_start + fields.sum(field => field.size + 1)
   body_start = match source.bytes_at(header_end, 2) {
     ['\n', ..] => header_end + 1
@@ -107,11 +105,10 @@ fn Splitter.read_to_length(
 // Reads the file's first message after the library has refused its From line, as it does "From
 // root". A new reader is given an empty From line of the same size in that one's place.
 fn Splitter.read_unusual_first(edit self, edit source: Source) -> mbox.Message {
-  line = from_line_at(source, 0)
-  rest = line.trim_end().strip_prefix("From ") else fail mbox.FormatError {}
-  if rest.has('\r') { fail mbox.FormatError {} }
+  (line, line_end) = from_line_at(source, 0)
+  [_, name, ..] = line.words().list() else fail mbox.FormatError {}
+  if line.trim_end().has('\r') { fail mbox.FormatError {} }
 
-  line_end = find_from_line(source, 0).1
   source.seek(line_end)
   @reader = new_reader()
   var stand_in: List<u8>? = "From ".pad_end(line_end).into_bytes()
@@ -119,8 +116,7 @@ fn Splitter.read_unusual_first(edit self, edit source: Source) -> mbox.Message {
     else panic("an empty From line starts a message")
 
   // With more than a name after "From" and no header, it's probably prose.
-  [name, ..] = rest.words().list() else fail mbox.FormatError {}
-  if name != rest.trim() and boundaries.lacks_header(header.fields(message.bytes)) {
+  if line.words().count() > 2 and boundaries.lacks_header(header.fields(message.bytes)) {
     fail mbox.FormatError {}
   }
 
@@ -139,7 +135,7 @@ pub fn Splitter.next(edit self, edit source: Source) -> Part? {
   }
 
   var message = try next
-  if message.received_at is none { read_plain_date(from_line_at(source, start), edit message) }
+  if message.received_at is none { read_plain_date(from_line_at(source, start).0, edit message) }
   @read_to_length(start, edit message, edit source)
 
   end = @reader.offset()
