@@ -1,9 +1,11 @@
 # Notes
 
 ## Open questions
-- Should a `drop` rule ever drop a message that's flagged, matches a `keep` rule, is recent or has no
-  receipt time? The ticket for `drop` says that a message that matches is dropped, but doesn't name
-  rule 1, so rule 1 stands. A login code therefore stays until it leaves the recent window.
+- Should the file's last message be kept if no empty line ends it? The next delivery may put both in
+  doubt, so that a single later run would keep them, while tonight's run can't know that. Today it's judged
+  like any other, so rule 3 doesn't cover it if it's already old enough to drop.
+- Should a `drop` rule be refused if its address has U+FFFD in it? Bytes that aren't UTF-8 are listed and
+  matched as that character, so rule 13 doesn't cover two addresses that differ only in such bytes.
 
 ## Rules that must always hold
 1. A message that I flagged, or that matches a `keep` rule, is never dropped. Nor is a recent one, or
@@ -17,7 +19,7 @@
 5. A dry run changes nothing, and lists just what a real run would drop, each with its rule.
 6. Whatever fails, I have the whole old archive or the whole pruned one.
 7. Mail that's delivered or flagged while the pruned copy is being made isn't lost. Nor is mail
-   from a program that takes the dot-lock before it opens the archive, whenever it arrives.
+   from a program that takes the real file's dot-lock before it opens the archive, whenever it arrives.
 8. A run changes no file but the archive, its copies and its own dot-lock. Only a kill or a failing
    disk leaves that lock behind.
 9. Adding a `keep` rule never costs me a message. Giving a rules file where I had none costs me only
@@ -26,6 +28,7 @@
 11. Adding a `drop` rule never costs me a message that it doesn't match.
 12. With no `drop` rule, the same mail is kept and listed as before there were such rules.
 13. A `drop` rule for one address never costs me mail from another.
+14. A message whose time, start or end is found to be in doubt is kept whole, whatever my `drop` rules say.
 
 ## Other rules
 - The recent window has an option of its own, `--recent`, and is 30 days unless that's given. `--days`
@@ -34,8 +37,8 @@
   before the monthly tier could. With `--months 0` it keeps only its own.
 - A flag or a `keep` rule doesn't change whether a message competes, so neither ever changes what happens
   to another message. One that matches a `drop` rule doesn't compete even if it's kept.
-- A `drop` rule doesn't drop a folder's own data, or a message that's kept because its start or end is in
-  doubt. Mail that's kept in spite of a `drop` rule gets no warning for that.
+- A `drop` rule doesn't drop a folder's own data. Mail that's kept in spite of a `drop` rule gets no warning
+  for that.
 - Mail older than the last month is dropped.
 - The receipt time is the date on the From line, and never the Date or Received field, which a sender can
   write. An archive whose From lines have no dates is kept whole.
@@ -63,7 +66,7 @@
   So these don't: "From" and a tab, an unusual From line that has no header or is joined to another line,
   and a From line that's joined to a quoting `>` or, if it has no time, to a space in a subject.
 - A whole message that's pasted into another, From line and all, is a message of its own, unless it's
-  quoted or inside a Content-Length, or the next rule puts it in doubt.
+  quoted, is inside a correct Content-Length or has a From line that's in doubt.
 - A Content-Length is correct if, past any empty lines, the file ends there or "From " comes next, or a
   torn start of that. All that it covers is one message. If the field is repeated, the last one counts.
 - A From line with no empty line just above it starts a message only if it's outside any header, and the
