@@ -1,20 +1,16 @@
 # Notes
 
-## Open questions
-- Should the file's last message be kept if no empty line ends it? The next delivery may put both in
-  doubt, so that a single later run would keep them, while tonight's run can't know that. Today it's judged
-  like any other, so rule 3 doesn't cover it if it's already old enough to drop.
-- Should a `drop` rule be refused if its address has U+FFFD in it? Bytes that aren't UTF-8 are listed and
-  matched as that character, so rule 13 doesn't cover two addresses that differ only in such bytes.
-
 ## Rules that must always hold
-1. A message that I flagged, or that matches a `keep` rule, is never dropped. Nor is a recent one, or
-   one with no receipt time, which I'm told about. That's so even if it matches a `drop` rule.
+1. A message that I flagged, that matches a `keep` rule or that's recent is never dropped, whatever my
+   `drop` rules say. Nor is one with no receipt time, or whose start or end is found to be in doubt. That's
+   kept whole, and I'm told about it.
 2. Of its messages that match no `drop` rule, each day, week and month that I asked to keep still has
    the earliest, the earliest that isn't marked deleted, and the earliest that's neither bulk nor marked
-   deleted. The first in the file wins a tie. The rest are dropped, and so are those that match.
-3. With the same rules, pruning every night costs me no message that pruning once, on the last night,
-   would have kept.
+   deleted. The first in the file wins a tie. The rest are dropped, and so are those that match, unless
+   rule 1 keeps them.
+3. With the same options and rules, pruning every night costs me no message that pruning once, on the last
+   night, would have kept. The exception is the file's last message, if only a later delivery would have
+   put it in doubt. It's judged like any other, even if no empty line ends it.
 4. The messages that are kept stay in their order, byte for byte.
 5. A dry run changes nothing, and lists just what a real run would drop, each with its rule.
 6. Whatever fails, I have the whole old archive or the whole pruned one.
@@ -22,30 +18,22 @@
    from a program that takes the real file's dot-lock before it opens the archive, whenever it arrives.
 8. A run changes no file but the archive, its copies and its own dot-lock. Only a kill or a failing
    disk leaves that lock behind.
-9. Adding a `keep` rule never costs me a message. Giving a rules file where I had none costs me only
-   messages that its `drop` rules match.
+9. Adding a `keep` rule never costs me a message. Adding a `drop` rule, or giving a rules file where I had
+   none, costs me only messages that a new `drop` rule matches.
 10. If the rules file can't be read or has a bad line, nothing is listed or changed.
-11. Adding a `drop` rule never costs me a message that it doesn't match.
-12. With no `drop` rule, the same mail is kept and listed as before there were such rules.
-13. A `drop` rule for one address never costs me mail from another.
-14. A message whose time, start or end is found to be in doubt is kept whole, whatever my `drop` rules say.
+11. A `drop` rule for one address never costs me mail from another, unless the two are the same once bytes
+    that aren't UTF-8 are read as U+FFFD.
 
 ## Other rules
-- The recent window has an option of its own, `--recent`, and is 30 days unless that's given. `--days`
-  counts the days before it.
 - A week that spans two months also keeps what the new month will keep, or a nightly run would drop it
   before the monthly tier could. With `--months 0` it keeps only its own.
 - A flag or a `keep` rule doesn't change whether a message competes, so neither ever changes what happens
   to another message. One that matches a `drop` rule doesn't compete even if it's kept.
 - A `drop` rule doesn't drop a folder's own data. Mail that's kept in spite of a `drop` rule gets no warning
   for that.
-- Mail older than the last month is dropped.
 - The receipt time is the date on the From line, and never the Date or Received field, which a sender can
   write. An archive whose From lines have no dates is kept whole.
-- A message has no receipt time if its header's own date is more than 720 hours before the From line's.
-  That's the date after the last semicolon of its first Received field, or with no Received field, its
-  first Date field. It's in UTC if it has no zone or an unknown one. If it's missing or can't be read,
-  nothing changes.
+- A header's own date is in UTC if it has no zone or an unknown one.
 - A message is flagged if X-Status has an F, X-Mozilla-Status has Thunderbird's star, X-Evolution's
   number has bit 0x8, or X-Gmail-Labels has `Starred`. If a field is repeated, any of them counts. Gmail's
   star counts only in English.
@@ -69,9 +57,8 @@
   quoted, is inside a correct Content-Length or has a From line that's in doubt.
 - A Content-Length is correct if, past any empty lines, the file ends there or "From " comes next, or a
   torn start of that. All that it covers is one message. If the field is repeated, the last one counts.
-- A From line with no empty line just above it starts a message only if it's outside any header, and the
-  header below it has a From field. Otherwise it's as if it had no header. A line of spaces isn't empty,
-  and the header of a second message that one may hold counts as a header.
+- A From line that fails the test for having no empty line above it is taken to have no header. A line of
+  spaces isn't empty, and the header of a second message that one may hold counts as a header.
 - The file's first line may be an unusual From line, if it has just one word after "From", as `From root`
   does, or has a header below it. That message has no receipt time. Any other such file isn't an mbox.
 - A message after the first that has no header is kept and reported, and takes no other's place. It may
@@ -87,7 +74,6 @@
   dropped, or matches an earlier rule too.
 - In a rules file, a comment has to be UTF-8 too. A tab inside a `from`, `to` or `has` value is as bad
   as a space, and a `subject` value with a tab inside it matches nothing.
-- A line of a rules file is bad if it has a CR with anything but white space after it, even in a comment.
 - A domain is what follows the last `@`. It can't be empty, begin with a dot or hold a quotation mark.
 - Quotation marks in an address don't count for a match, so `"ann"@example.com` is `ann@example.com`.
   One after a backslash does. `""@example.com` is one address, since only a value that's written

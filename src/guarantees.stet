@@ -1,5 +1,6 @@
-// Proves rules 2, 3, 9 and 11 of NOTES.md from the user's side: by the options, the dates and the
-// verdicts.
+// Proves three promises from the user's side, by the options, the dates and the verdicts: that each
+// period keeps its earliest mail, that a new rule costs only the mail that it's meant to drop, and
+// that pruning every night costs no more than pruning once.
 import time { date_of }
 import ./calendar { is_in_range }
 import ./retention { Mail, Rivals, is_earliest, is_no_later, is_winner, judge }
