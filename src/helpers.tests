@@ -6,8 +6,15 @@ pub fn at(text: Str) -> Moment {
   time.parse("{text.replace(" ", "T")}Z") else panic("a test has a malformed time")
 }
 
-// Returns a message as it's stored in an mbox. `header` has more fields, each with its line ending.
-pub fn stored(received_at: Str, subject: Str, header: Str = "", body: Str = "Hello.\n") -> Text {
+// Returns a message as it's stored in an mbox. `header` has more fields, each with its line ending,
+// and `sender` goes on the From line.
+pub fn stored(
+  received_at: Str,
+  subject: Str,
+  header: Str = "",
+  body: Str = "Hello.\n",
+  sender: Str = "ann@example.com",
+) -> Text {
   date = zone.format("%a %b %e %H:%M:%S %Y", at(received_at))
-  "From ann@example.com {date}\nSubject: {subject}\n{header}\n{body}\n"
+  "From {sender} {date}\nSubject: {subject}\n{header}\n{body}\n"
 }

@@ -693,39 +693,32 @@ test "the sender that's shown is the From field's first address, if it has one" 
 
 const nothing = "--days 0 --weeks 0 --months 0"
 
-// Returns a message as Thunderbird stores it, with a dash for the From line's sender.
-fn thunderbird(received_at: Str, subject: Str, header: Str) -> Text {
-  stored(received_at, subject, header).replace_first("ann@example.com", "-")
-}
-
-fn offer(received_at: Str, subject: Str, header: Str = "") -> Text {
-  list_fields = "From: news@shop.example\nList-Unsubscribe: <mailto:off@shop.example>\n"
-  thunderbird(received_at, subject, list_fields + header)
-}
-
-fn letter(received_at: Str, subject: Str, header: Str = "") -> Text {
-  thunderbird(received_at, subject, "From: bob@example.org\n{header}")
-}
+// Thunderbird writes a dash for the From line's sender, so only its fields say who sent a message.
+const from_bob = "From: bob@example.org\n"
+const from_shop = "From: news@shop.example\nList-Unsubscribe: <mailto:off@shop.example>\n"
 
 test "keep rules look at addresses, and not at names, comments or the body" with scenarios {
   contents = [
-    thunderbird(
+    stored(
       "2020-03-02 08:00:00",
       "Statement",
       "From: The Bank <Alerts@Mail.Bank.Example>\nX-Status: D\n",
+      sender: "-",
     ),
-    thunderbird("2020-03-03 08:00:00", "Lookalike", "From: a@notbank.example\n"),
-    thunderbird(
+    stored("2020-03-03 08:00:00", "Lookalike", "From: a@notbank.example\n", sender: "-"),
+    stored(
       "2020-03-04 08:00:00",
       "Display name",
       "From: \"a@bank.example\" <Evil@x.example> (b@bank.example)\n",
+      sender: "-",
     ),
     stored("2020-03-05 08:00:00", "From line only"),
-    thunderbird("2020-03-06 08:00:00", "Longer name", "From: joann@example.com\n"),
-    thunderbird(
+    stored("2020-03-06 08:00:00", "Longer name", "From: joann@example.com\n", sender: "-"),
+    stored(
       "2020-03-07 08:00:00",
       "Copied",
       "To: me@home.example\nCc: bob@example.org,\n\t\"Lee, Kim\" <kim@law.example>\n",
+      sender: "-",
     ),
     "From bob@example.org Sun Mar  8 08:00:00 2020\nSubject: Only in the body\n\nTo: kim@law.example\n\n",
   ]
@@ -750,17 +743,17 @@ test "keep rules look at addresses, and not at names, comments or the body" with
 
 test "a month also keeps its earliest message that's neither bulk nor deleted" with scenarios {
   contents = [
-    offer("2020-03-01 01:00:00", "Deleted offer", "X-Status: D\n"),
-    offer("2020-03-01 02:00:00", "Offer"),
-    offer("2020-03-01 03:00:00", "Receipt"),
-    offer("2020-03-01 04:00:00", "Another offer"),
-    letter("2020-03-01 09:00:00", "Deleted note", "X-Status: D\n"),
-    letter("2020-03-02 09:00:00", "Letter"),
-    letter("2020-03-02 09:00:00", "Same second"),
-    offer("2020-04-01 01:00:00", "April offer"),
-    offer("2020-04-02 01:00:00", "Last offer"),
-    letter("2020-05-01 09:00:00", "Receipt from Bob"),
-    letter("2020-05-02 09:00:00", "Lunch"),
+    stored("2020-03-01 01:00:00", "Deleted offer", "{from_shop}X-Status: D\n", sender: "-"),
+    stored("2020-03-01 02:00:00", "Offer", from_shop, sender: "-"),
+    stored("2020-03-01 03:00:00", "Receipt", from_shop, sender: "-"),
+    stored("2020-03-01 04:00:00", "Another offer", from_shop, sender: "-"),
+    stored("2020-03-01 09:00:00", "Deleted note", "{from_bob}X-Status: D\n", sender: "-"),
+    stored("2020-03-02 09:00:00", "Letter", from_bob, sender: "-"),
+    stored("2020-03-02 09:00:00", "Same second", from_bob, sender: "-"),
+    stored("2020-04-01 01:00:00", "April offer", from_shop, sender: "-"),
+    stored("2020-04-02 01:00:00", "Last offer", from_shop, sender: "-"),
+    stored("2020-05-01 09:00:00", "Receipt from Bob", from_bob, sender: "-"),
+    stored("2020-05-02 09:00:00", "Lunch", from_bob, sender: "-"),
   ]
 
   with_archive(contents.join(""), () => {
@@ -779,13 +772,13 @@ test "a month also keeps its earliest message that's neither bulk nor deleted" w
 
 test "so does a week, and a month that begins in it, if the earliest is bulk" with scenarios {
   contents = [
-    offer("2020-03-30 01:00:00", "Monday offer"),
-    letter("2020-03-30 09:00:00", "Monday letter"),
-    letter("2020-03-31 09:00:00", "Tuesday letter"),
-    offer("2020-04-01 01:00:00", "Wednesday offer"),
-    offer("2020-04-02 01:00:00", "Thursday offer"),
-    letter("2020-04-02 09:00:00", "Thursday letter"),
-    letter("2020-04-03 09:00:00", "Friday letter"),
+    stored("2020-03-30 01:00:00", "Monday offer", from_shop, sender: "-"),
+    stored("2020-03-30 09:00:00", "Monday letter", from_bob, sender: "-"),
+    stored("2020-03-31 09:00:00", "Tuesday letter", from_bob, sender: "-"),
+    stored("2020-04-01 01:00:00", "Wednesday offer", from_shop, sender: "-"),
+    stored("2020-04-02 01:00:00", "Thursday offer", from_shop, sender: "-"),
+    stored("2020-04-02 09:00:00", "Thursday letter", from_bob, sender: "-"),
+    stored("2020-04-03 09:00:00", "Friday letter", from_bob, sender: "-"),
   ]
 
   with_archive(contents.join(""), () => {
@@ -801,11 +794,11 @@ test "so does a week, and a month that begins in it, if the earliest is bulk" wi
 
 test "a real run follows the rules too" with scenarios {
   contents = [
-    offer("2020-03-02 01:00:00", "Offer"),
-    offer("2020-03-02 02:00:00", "Another offer"),
-    letter("2020-03-02 09:00:00", "Letter"),
-    letter("2020-03-02 10:00:00", "Lunch"),
-    thunderbird("2020-03-02 11:00:00", "Statement", "From: a@bank.example\n"),
+    stored("2020-03-02 01:00:00", "Offer", from_shop, sender: "-"),
+    stored("2020-03-02 02:00:00", "Another offer", from_shop, sender: "-"),
+    stored("2020-03-02 09:00:00", "Letter", from_bob, sender: "-"),
+    stored("2020-03-02 10:00:00", "Lunch", from_bob, sender: "-"),
+    stored("2020-03-02 11:00:00", "Statement", "From: a@bank.example\n", sender: "-"),
   ]
 
   with_archive(contents.join(""), () => {
@@ -908,22 +901,15 @@ test "a match counts even if it changes nothing, and a real run goes on" with sc
   })
 }
 
-fn sent_by(sender: Str, received_at: Str, subject: Str, header: Str = "") -> Text {
-  stored(received_at, subject, header).replace_first("ann@example.com", sender)
-}
-
-fn news(received_at: Str, subject: Str, header: Str = "") -> Text {
-  sent_by("n@news.example", received_at, subject, header)
-}
-
+const news = "n@news.example"
 const unsubscribe = "List-Unsubscribe: <mailto:x@example.com>\n"
 
 test "a drop rule takes a day's earliest message, and the day chooses another" with scenarios {
   contents = [
-    news("2020-05-01 02:00:00", "Morning news"),
+    stored("2020-05-01 02:00:00", "Morning news", sender: news),
     stored("2020-05-01 09:00:00", "Lunch"),
-    sent_by("bob@example.com", "2020-05-01 10:00:00", "Minutes"),
-    news("2020-05-01 18:00:00", "Evening news"),
+    stored("2020-05-01 10:00:00", "Minutes", sender: "bob@example.com"),
+    stored("2020-05-01 18:00:00", "Evening news", sender: news),
   ]
 
   with_archive(contents.join(""), () => {
@@ -942,8 +928,8 @@ test "a drop rule takes a day's earliest message, and the day chooses another" w
 
 test "a drop rule can leave a month empty" with scenarios {
   contents = [
-    sent_by("s@shop.example", "2020-03-10 08:00:00", "Your login code is 1234"),
-    sent_by("s@shop.example", "2020-04-02 08:00:00", "Your order"),
+    stored("2020-03-10 08:00:00", "Your login code is 1234", sender: "s@shop.example"),
+    stored("2020-04-02 08:00:00", "Your order", sender: "s@shop.example"),
     stored("2020-04-03 08:00:00", "Lunch"),
   ]
 
@@ -962,11 +948,16 @@ test "a drop rule can leave a month empty" with scenarios {
 
 test "the first drop rule that matches is listed, even for mail that's too old" with scenarios {
   contents = [
-    news("2020-05-01 08:00:00", "Offers", "{unsubscribe}To: list@club.example\n"),
-    news("2020-05-02 08:00:00", "News", unsubscribe),
-    sent_by("bob@example.com", "2020-05-03 08:00:00", "Prize", "X-Gmail-Labels: Inbox,Spam\n"),
+    stored("2020-05-01 08:00:00", "Offers", "{unsubscribe}To: list@club.example\n", sender: news),
+    stored("2020-05-02 08:00:00", "News", unsubscribe, sender: news),
+    stored(
+      "2020-05-03 08:00:00",
+      "Prize",
+      "X-Gmail-Labels: Inbox,Spam\n",
+      sender: "bob@example.com",
+    ),
     stored("2020-05-04 08:00:00", "Lunch"),
-    sent_by("s@shop.example", "2020-05-05 08:00:00", "Sale", unsubscribe),
+    stored("2020-05-05 08:00:00", "Sale", unsubscribe, sender: "s@shop.example"),
   ]
 
   with_archive(contents.join(""), () => {
@@ -999,13 +990,13 @@ test "the first drop rule that matches is listed, even for mail that's too old" 
 
 test "bulk or not, a dropped message takes none of a month's three places" with scenarios {
   contents = [
-    news("2020-05-01 01:00:00", "News", unsubscribe),
-    sent_by("bob@example.com", "2020-05-02 01:00:00", "Oops", "X-Status: D\n"),
-    sent_by("s@shop.example", "2020-05-03 01:00:00", "Sale", unsubscribe),
-    sent_by("s@shop.example", "2020-05-04 01:00:00", "Sale again", unsubscribe),
-    news("2020-05-05 01:00:00", "Welcome"),
+    stored("2020-05-01 01:00:00", "News", unsubscribe, sender: news),
+    stored("2020-05-02 01:00:00", "Oops", "X-Status: D\n", sender: "bob@example.com"),
+    stored("2020-05-03 01:00:00", "Sale", unsubscribe, sender: "s@shop.example"),
+    stored("2020-05-04 01:00:00", "Sale again", unsubscribe, sender: "s@shop.example"),
+    stored("2020-05-05 01:00:00", "Welcome", sender: news),
     stored("2020-05-06 09:00:00", "Lunch"),
-    sent_by("bob@example.com", "2020-05-06 09:00:00", "Minutes"),
+    stored("2020-05-06 09:00:00", "Minutes", sender: "bob@example.com"),
   ]
 
   with_archive(contents.join(""), () => {
@@ -1022,12 +1013,12 @@ test "bulk or not, a dropped message takes none of a month's three places" with 
 
 test "nor a week's, or that of a month that begins in the week" with scenarios {
   contents = [
-    news("2020-04-27 02:00:00", "Monday news"),
+    stored("2020-04-27 02:00:00", "Monday news", sender: news),
     stored("2020-04-28 09:00:00", "Lunch"),
-    sent_by("bob@example.com", "2020-04-29 09:00:00", "Minutes"),
-    news("2020-05-01 02:00:00", "Friday news"),
+    stored("2020-04-29 09:00:00", "Minutes", sender: "bob@example.com"),
+    stored("2020-05-01 02:00:00", "Friday news", sender: news),
     stored("2020-05-02 09:00:00", "Walk"),
-    sent_by("bob@example.com", "2020-05-03 09:00:00", "Agenda"),
+    stored("2020-05-03 09:00:00", "Agenda", sender: "bob@example.com"),
   ]
 
   with_archive(contents.join(""), () => {
@@ -1045,10 +1036,10 @@ test "nor a week's, or that of a month that begins in the week" with scenarios {
 test "a real run follows drop rules, names an unmatched one, and stops at a bad line"
     with scenarios {
   contents = [
-    news("2020-05-01 02:00:00", "News"),
+    stored("2020-05-01 02:00:00", "News", sender: news),
     stored("2020-05-01 09:00:00", "Lunch"),
-    news("2020-05-02 02:00:00", "More news"),
-    sent_by("bob@example.com", "2020-05-03 09:00:00", "Minutes"),
+    stored("2020-05-02 02:00:00", "More news", sender: news),
+    stored("2020-05-03 09:00:00", "Minutes", sender: "bob@example.com"),
   ]
 
   with_archive(contents.join(""), () => {
@@ -1069,16 +1060,17 @@ test "a real run follows drop rules, names an unmatched one, and stops at a bad 
 
 test "a drop rule spares whatever is always kept, and changes no warning" with scenarios {
   spared = each(
-    news("2020-05-01 02:00:00", "Flagged", "X-Status: F\n"),
-    news("2020-05-01 02:00:00", "Wanted"),
-    news("2027-01-06 02:00:00", "Recent"),
-    news("1970-01-01 00:00:00", "Undated"),
-    news("2020-05-01 02:00:00", "Folder data", "X-IMAP: 1 2\n"),
-    news("2020-05-01 02:00:00", "Hides another") + "From root\nSubject: Hidden\n\n",
-    news("2020-05-01 02:00:00", "Cut") + "From n@news.example Fri May  1 03:00:00 2020\nBye\n\n",
+    stored("2020-05-01 02:00:00", "Flagged", "X-Status: F\n", sender: news),
+    stored("2020-05-01 02:00:00", "Wanted", sender: news),
+    stored("2027-01-06 02:00:00", "Recent", sender: news),
+    stored("1970-01-01 00:00:00", "Undated", sender: news),
+    stored("2020-05-01 02:00:00", "Folder data", "X-IMAP: 1 2\n", sender: news),
+    stored("2020-05-01 02:00:00", "Hides another", sender: news) + "From root\nSubject: Hidden\n\n",
+    stored("2020-05-01 02:00:00", "Cut", sender: news)
+      + "From n@news.example Fri May  1 03:00:00 2020\nBye\n\n",
   )
   lunch = stored("2020-05-01 09:00:00", "Lunch")
-  with_archive(spared + news("2020-05-01 08:00:00", "Junk") + lunch, () => {
+  with_archive(spared + stored("2020-05-01 08:00:00", "Junk", sender: news) + lunch, () => {
     lines = ["drop from @news.example\n", "keep subject wanted\n"]
     write_file("rules", each(lines.join(""), lines.reversed().join("")))
     options = "--days 20000 --weeks 0 --months 0"
@@ -1094,17 +1086,19 @@ test "a drop rule spares whatever is always kept, and changes no warning" with s
 const monthly = "--days 0 --weeks 0 --months 1200"
 const relayed = "Received: from mx.example.net by mail.example.org;"
 
-fn converted(subject: Str, header: Str) -> Text {
-  sent_by("MAILER-DAEMON", "2020-05-01 08:00:00", subject, header)
-}
-
 test "mail that has a conversion's time on its From line is kept, and takes no place"
     with scenarios {
+  (time, sender) = ("2020-05-01 08:00:00", "MAILER-DAEMON")
   folded = "from mx.example.net (helo; tls)\n\tby mail.example.org;\n\t"
   contents = [
-    converted("Lease", "{relayed} Mon, 5 Mar 2018 09:00:00 +0000\n"),
-    converted("Wedding", "Received: {folded}Tue, 4 Jun 2019 09:00:00 -0700 (PDT)\n"),
-    converted("My reply", "Date: Wed, 5 Jun 2019 10:00:00 +0100\n"),
+    stored(time, "Lease", "{relayed} Mon, 5 Mar 2018 09:00:00 +0000\n", sender: sender),
+    stored(
+      time,
+      "Wedding",
+      "Received: {folded}Tue, 4 Jun 2019 09:00:00 -0700 (PDT)\n",
+      sender: sender,
+    ),
+    stored(time, "My reply", "Date: Wed, 5 Jun 2019 10:00:00 +0100\n", sender: sender),
     stored("2020-05-02 08:00:00", "Lunch", "{relayed} Sat, 2 May 2020 08:00:00 +0000\n"),
     stored("2020-05-03 08:00:00", "Minutes", "{relayed} Sun, 3 May 2020 08:00:00 +0000\n"),
   ]
@@ -1319,9 +1313,9 @@ test "a pasted message inside a Content-Length stays, before two empty lines or 
   })
 }
 
-// Returns an old letter whose Content-Length covers this many pasted messages, with no empty line
+// Returns an old message whose Content-Length covers this many pasted messages, with no empty line
 // after it. `header` has the lines below that field.
-fn letter_with_pastes(count: Int, header: Str, line_ending: Str) -> Text {
+fn with_pastes(count: Int, header: Str, line_ending: Str) -> Text {
   body = pasted_offer.repeat(count).replace("\n", line_ending)
   top = "From - Fri May  1 08:00:00 2020\nContent-Length: {body.size}\n{header}\n"
   top.replace("\n", line_ending) + body
@@ -1333,7 +1327,7 @@ test "a Content-Length holds whatever comes next, so the mail around it is judge
 ) with scenarios {
   line_ending = if has_cr_lf { "\r\n" } else { "\n" }
   header = each("X-Status: F\n", "To: ann\n", "To: ann\nFrom -\nX-Status: F\n")
-  wanted = letter_with_pastes(2, header, line_ending) + line_ending.repeat(empty_lines)
+  wanted = with_pastes(2, header, line_ending) + line_ending.repeat(empty_lines)
   old = stored("2020-05-01 06:00:00", "Old", "From: ann@example.com\n")
   with_archive(old + wanted + old + wanted, () => {
     write_file("rules", "drop from eve@example.com\n")
@@ -1347,7 +1341,7 @@ test "a Content-Length holds whatever comes next, so the mail around it is judge
 test "it holds wherever the next From line is torn, and once more mail has come" with scenarios {
   line_ending = each("\n", "\r\n")
   next = "{line_ending}From cy@example.com Mon Jun  1 08:00:00 2020{line_ending}"
-  wanted = letter_with_pastes(2, "X-Status: F\n", line_ending) + next[..each(0..=next.size)]
+  wanted = with_pastes(2, "X-Status: F\n", line_ending) + next[..each(0..=next.size)]
   arrival = stored("2027-01-06 08:00:00", "New")
   kept = wanted + each("", arrival, "\n\n{arrival}")
   with_archive(stored("2020-05-01 06:00:00", "Old") + kept, () => {
@@ -1357,7 +1351,7 @@ test "it holds wherever the next From line is torn, and once more mail has come"
 }
 
 test "it holds however long the letter and the empty lines are" with scenarios {
-  wanted = letter_with_pastes(2000, "X-Status: F\n", "\n") + "\n".repeat(300_000)
+  wanted = with_pastes(2000, "X-Status: F\n", "\n") + "\n".repeat(300_000)
   with_archive(wanted + stored("2020-05-01 06:00:00", "Old"), () => {
     expect run_command("mail {tiers}").stderr.ends_with("kept 1 message and dropped 1\n")
     expect read_file("mail") == wanted
@@ -1375,7 +1369,7 @@ test "a Content-Length that ends anywhere else joins no messages" with scenarios
 }
 
 test "a rules file whose lines end in CR alone is refused, even after a comment" with scenarios {
-  statement = sent_by("s@bank.example", "2020-05-02 08:00:00", "Statement")
+  statement = stored("2020-05-02 08:00:00", "Statement", sender: "s@bank.example")
   with_archive(stored("2020-05-01 08:00:00", "Lunch") + statement, () => {
     write_file("rules", "# My rules\rkeep from @bank.example\r")
     result = run_command("mail {monthly} --rules rules -n")
@@ -1385,7 +1379,7 @@ test "a rules file whose lines end in CR alone is refused, even after a comment"
 
 test "a drop rule for an address with nothing in its quotation marks takes just that"
     with scenarios {
-  prize = thunderbird("2020-05-02 08:00:00", "Prize", "From: Prize <\"\"@example.com>\n")
+  prize = stored("2020-05-02 08:00:00", "Prize", "From: Prize <\"\"@example.com>\n", sender: "-")
   with_archive(stored("2020-05-01 08:00:00", "Lunch") + prize, () => {
     write_file("rules", "drop from \"\"@example.com\n")
     expect run_command("mail {monthly} --rules rules -n").stdout
