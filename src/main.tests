@@ -13,6 +13,17 @@ import ./helpers { at, stored }
 // On January 7, 2027, these tiers begin on January 5, December 31, December 14 and November 1.
 const tiers = "--recent 2 --days 5 --weeks 3 --months 2"
 
+// These put the mail of 2020 in the daily, the weekly or the monthly tier.
+const daily = "--days 20000 --weeks 0 --months 0"
+const weekly = "--days 7 --weeks 2000 --months 12"
+const monthly = "--days 0 --weeks 0 --months 1200"
+
+// This puts it in the monthly tier too, behind a daily and a weekly one.
+const century = "--days 7 --weeks 4 --months 1200"
+
+// With this, all mail is too old once it leaves the recent window.
+const nothing = "--days 0 --weeks 0 --months 0"
+
 const undated = "From bob@example.com\nSubject: Undated\n\nHello.\n\n"
 
 fn sample() -> List<Text> {
@@ -65,7 +76,7 @@ test "a dry run lists each message that it would drop, with its rule" with scena
 test "the recent window is 30 days unless it's given" with scenarios {
   contents = stored("2026-12-07 23:59:59", "Out") + stored("2026-12-08 00:00:00", "In")
   with_archive(contents, () => {
-    expect run_command("mail --days 0 --weeks 0 --months 0 -n").stdout
+    expect run_command("mail {nothing} -n").stdout
       == "1\ttoo old\t2026-12-07T23:59:59Z\tann@example.com\tOut\n"
   })
 }
@@ -405,7 +416,7 @@ test "whatever fails, the archive is the old one or the pruned one" with scenari
 }
 
 table Concurrent | arguments: Str {
-  dry_run        | "mail --recent 2 --days 5 --weeks 3 --months 2 --dry-run"
+  dry_run        | "mail {tiers} --dry-run"
   fewer_days     | "mail --recent 0 --days 9 --weeks 0 --months 0"
   fewer_months   | "mail --recent 9 --days 0 --weeks 3 --months 0"
 }
@@ -484,9 +495,6 @@ test "mail that's flagged at any point of a run isn't lost" with scenarios {
   })
 }
 
-// With these, the mail of 2020 is in the monthly tier.
-const century = "--days 7 --weeks 4 --months 1200"
-
 test "a real run gives way to a delivery that holds the dot-lock" with scenarios {
   contents = stored("2020-03-02 08:00:00", "First") + stored("2020-03-10 09:00:00", "Second")
   with_archive(contents, () => {
@@ -500,7 +508,7 @@ test "a real run gives way to a delivery that holds the dot-lock" with scenarios
       stderr: "would keep 1 message and drop 1\n",
     }
 
-    expect run_command("mail --days 20000 --weeks 0 --months 0")
+    expect run_command("mail {daily}")
       == CommandResult { stderr: "kept 2 messages and dropped 0\n" }
     expect read_file("mail") == contents and read_file("mail.lock") == "0\n"
   })
@@ -614,7 +622,7 @@ test "so does a week, and a month that begins in it, if the earliest is deleted"
   ]
 
   with_archive(contents.join(""), () => {
-    expect run_command("mail --days 7 --weeks 2000 --months 12 -n").stdout == """
+    expect run_command("mail {weekly} -n").stdout == """
       3\tone per week\t2020-03-31T09:00:00Z\tann@example.com\tTuesday again
       6\tone per week\t2020-04-03T08:00:00Z\tann@example.com\tFriday
 
@@ -632,7 +640,7 @@ test "so does a day, where a tie goes to the first in the file that isn't delete
   ]
 
   with_archive(contents.join(""), () => {
-    expect run_command("mail --days 20000 --weeks 0 --months 0 -n").stdout == """
+    expect run_command("mail {daily} -n").stdout == """
       3\tone per day\t2020-03-02T08:00:00Z\tann@example.com\tSecond tie
       4\tone per day\t2020-03-03T10:00:00Z\tann@example.com\tLater
 
@@ -690,8 +698,6 @@ test "the sender that's shown is the From field's first address, if it has one" 
     }
   })
 }
-
-const nothing = "--days 0 --weeks 0 --months 0"
 
 // Thunderbird writes a dash for the From line's sender, so only its fields say who sent a message.
 const from_bob = "From: bob@example.org\n"
@@ -783,7 +789,7 @@ test "so does a week, and a month that begins in it, if the earliest is bulk" wi
 
   with_archive(contents.join(""), () => {
     write_file("rules", "bulk from @shop.example\n")
-    expect run_command("mail --days 7 --weeks 2000 --months 12 --rules rules -n").stdout == """
+    expect run_command("mail {weekly} --rules rules -n").stdout == """
       3\tone per week\t2020-03-31T09:00:00Z\tbob@example.org\tTuesday letter
       5\tone per week\t2020-04-02T01:00:00Z\tnews@shop.example\tThursday offer
       7\tone per week\t2020-04-03T09:00:00Z\tbob@example.org\tFriday letter
@@ -803,7 +809,7 @@ test "a real run follows the rules too" with scenarios {
 
   with_archive(contents.join(""), () => {
     write_file("rules", "keep from @bank.example\nbulk has List-Unsubscribe\n")
-    expect run_command("mail --days 20000 --weeks 0 --months 0 --rules rules")
+    expect run_command("mail {daily} --rules rules")
       == CommandResult { stderr: "kept 3 messages and dropped 2\n" }
     expect read_file("mail") == contents[0] + contents[2] + contents[4]
 
@@ -914,7 +920,7 @@ test "a drop rule takes a day's earliest message, and the day chooses another" w
 
   with_archive(contents.join(""), () => {
     write_file("rules", "drop from @news.example\n")
-    expect run_command("mail --days 20000 --weeks 0 --months 0 --rules rules -n") == CommandResult {
+    expect run_command("mail {daily} --rules rules -n") == CommandResult {
       stdout: """
         1\tdropped by line 1\t2020-05-01T02:00:00Z\tn@news.example\tMorning news
         3\tone per day\t2020-05-01T10:00:00Z\tbob@example.com\tMinutes
@@ -935,7 +941,7 @@ test "a drop rule can leave a month empty" with scenarios {
 
   with_archive(contents.join(""), () => {
     write_file("rules", "drop subject your LOGIN code\n")
-    expect run_command("mail --days 7 --weeks 4 --months 1200 --rules rules -n") == CommandResult {
+    expect run_command("mail {century} --rules rules -n") == CommandResult {
       stdout: """
         1\tdropped by line 1\t2020-03-10T08:00:00Z\ts@shop.example\tYour login code is 1234
         3\tone per month\t2020-04-03T08:00:00Z\tann@example.com\tLunch
@@ -1001,7 +1007,7 @@ test "bulk or not, a dropped message takes none of a month's three places" with 
 
   with_archive(contents.join(""), () => {
     write_file("rules", "bulk has List-Unsubscribe\ndrop from n@news.example\n")
-    expect run_command("mail --days 7 --weeks 4 --months 1200 --rules rules -n").stdout == """
+    expect run_command("mail {century} --rules rules -n").stdout == """
       1\tdropped by line 2\t2020-05-01T01:00:00Z\tn@news.example\tNews
       4\tone per month\t2020-05-04T01:00:00Z\ts@shop.example\tSale again
       5\tdropped by line 2\t2020-05-05T01:00:00Z\tn@news.example\tWelcome
@@ -1023,7 +1029,7 @@ test "nor a week's, or that of a month that begins in the week" with scenarios {
 
   with_archive(contents.join(""), () => {
     write_file("rules", "drop from @news.example\n")
-    expect run_command("mail --days 7 --weeks 2000 --months 12 --rules rules -n").stdout == """
+    expect run_command("mail {weekly} --rules rules -n").stdout == """
       1\tdropped by line 1\t2020-04-27T02:00:00Z\tn@news.example\tMonday news
       3\tone per week\t2020-04-29T09:00:00Z\tbob@example.com\tMinutes
       4\tdropped by line 1\t2020-05-01T02:00:00Z\tn@news.example\tFriday news
@@ -1044,7 +1050,7 @@ test "a real run follows drop rules, names an unmatched one, and stops at a bad 
 
   with_archive(contents.join(""), () => {
     write_file("rules", "drop from @news.example\ndrop from nobody@example.com\n")
-    expect run_command("mail --days 20000 --weeks 0 --months 0 --rules rules")
+    expect run_command("mail {daily} --rules rules")
       == CommandResult { stderr: "line 2 matches no message\nkept 2 messages and dropped 2\n" }
 
     (line, complaint) = each(
@@ -1073,17 +1079,15 @@ test "a drop rule spares whatever is always kept, and changes no warning" with s
   with_archive(spared + stored("2020-05-01 08:00:00", "Junk", sender: news) + lunch, () => {
     lines = ["drop from @news.example\n", "keep subject wanted\n"]
     write_file("rules", each(lines.join(""), lines.reversed().join("")))
-    options = "--days 20000 --weeks 0 --months 0"
     warnings =
-      run_command("mail {options} -n").stderr.lines().filter(line => line.has('\t')).join("\n")
+      run_command("mail {daily} -n").stderr.lines().filter(line => line.has('\t')).join("\n")
 
-    result = run_command("mail {options} --rules rules")
+    result = run_command("mail {daily} --rules rules")
     expect result.stderr.lines().filter(line => line.has('\t')).join("\n") == warnings
     expect result.exit_code == 0 and read_file("mail") == spared + lunch
   })
 }
 
-const monthly = "--days 0 --weeks 0 --months 1200"
 const relayed = "Received: from mx.example.net by mail.example.org;"
 
 test "mail that has a conversion's time on its From line is kept, and takes no place"
