@@ -428,12 +428,32 @@ test "two runs at once act as if one ran after the other" (first: Concurrent, se
   })
 }
 
-// Adds a message as a delivery agent does. Returns false if the archive is locked, in which case
-// the agent would try again later.
-fn deliver(text: Str) -> Bool {
-  scenarios.main_host().run_function(() => append_under_lock(text) catch e { panic("{e}") })
+// Calls `other` on the machine that has the archive, as another program.
+fn as_other_program<T>(other: concurrent fn() -> T fails io.Error) -> T {
+  scenarios.main_host().run_function(() => other() catch e { panic("{e}") })
 }
 
+// Starts a real run, and pauses it while `other` runs, for `longest_pause` at most. The test is
+// repeated with the pause at each file operation. The second result is none if the run ended first.
+fn run_interrupted<T>(
+  longest_pause: Duration,
+  other: concurrent fn() -> T fails io.Error,
+) -> (CommandResult, T?) {
+  last_operation = 50
+  operation = each(1..=last_operation)
+  results = sim.pause_at_file_operation(
+    operation,
+    longest_pause,
+    () => run_command("mail {tiers}"),
+    _ => as_other_program(other),
+  )
+
+  if operation == last_operation { expect results.1 is none }  // So no operation was left out.
+  results
+}
+
+// Adds a message as a delivery agent does. Returns false if the archive is locked, in which case
+// the agent would try again later.
 fn append_under_lock(text: Str) -> Bool {
   file = io.open_to_write("mail", create: false)
   if Disk.lock(file.handle, 0, 1 << 61, :exclusive) is :failed(:busy) { return false }
@@ -444,16 +464,11 @@ fn append_under_lock(text: Str) -> Bool {
 test "mail that's delivered at any point of a run isn't lost" with scenarios {
   with_archive(sample().join(""), () => {
     arrival = stored("2027-01-07 03:00:00", "New")
-    operation = each(1..=50)
-    (result, was_delivered) = sim.pause_at_file_operation(
-      operation,
-      1m,
-      () => run_command("mail {tiers}"),
-      _ => deliver(arrival),
-    )
+    (result, was_delivered) = run_interrupted(1m, () => append_under_lock(arrival))
+    if was_delivered != true {
+      expect result.exit_code == 0 and as_other_program(() => append_under_lock(arrival))
+    }
 
-    if operation == 50 { expect was_delivered is none }  // So no operation was left out.
-    if was_delivered != true { expect result.exit_code == 0 and deliver(arrival) }
     if result.exit_code == 3 {
       expect read_file("mail") == sample().join("") + arrival
     } else {
@@ -476,15 +491,7 @@ test "mail that's flagged at any point of a run isn't lost" with scenarios {
   unstarred = stored("2020-05-01 07:00:00", "Wanted", "X-Mozilla-Status: 0001\n")
   starred = unstarred.replace("0001", "0005")
   with_archive(unstarred + sample().join(""), () => {
-    operation = each(1..=50)
-    (result, was_starred) = sim.pause_at_file_operation(
-      operation,
-      1m,
-      () => run_command("mail {tiers}"),
-      _ => scenarios.main_host().run_function(() => star_under_lock() catch e { panic("{e}") }),
-    )
-
-    if operation == 50 { expect was_starred is none }  // So no operation was left out.
+    (result, was_starred) = run_interrupted(1m, () => star_under_lock())
     if was_starred != true {
       expect result.exit_code == 0 and read_file("mail") == pruned_sample()
     } else if result.exit_code == 3 {
@@ -553,17 +560,8 @@ fn append_under_dot_lock(text: Str, slow_step: Int) {
 test "mail that's delivered under the dot-lock isn't lost, whenever it arrives" with scenarios {
   with_archive(sample().join(""), () => {
     arrival = stored("2027-01-07 03:00:00", "New")
-    (operation, slow_step) = (each(1..=50), each(0..=4))
-    (result, delivery) = sim.pause_at_file_operation(
-      operation,
-      500ms,
-      () => run_command("mail {tiers}"),
-      _ => scenarios.main_host().run_function(() => {
-        append_under_dot_lock(arrival, slow_step) catch e { panic("{e}") }
-      }),
-    )
-
-    if operation == 50 { expect delivery is none }  // So no operation was left out.
+    slow_step = each(0..=4)
+    (result, delivery) = run_interrupted(500ms, () => append_under_dot_lock(arrival, slow_step))
     delivered = if delivery is none { "" } else { arrival }
     if result.exit_code == 3 {
       expect delivery is not none and read_file("mail") == sample().join("") + delivered
