@@ -41,7 +41,7 @@ test "a full disk leaves the original, and no copy" {
   expect Fs.files.keys() == ["mail"] and Fs.files["mail"] == original()
 }
 
-test "with nothing to drop, nothing is written" {
+test "with nothing to drop, the archive isn't written" {
   Archive.read("mail").replace([:keep, :keep, :keep])
   expect Disk.write_at never called and Disk.publish never called
 }
@@ -56,7 +56,7 @@ test "a change since the archive was read stops the swap, even if the size is th
   expect Fs.files.keys() == ["mail"] and Fs.files["mail"] == edited
 }
 
-test "so does one whose modification time was put back" {
+test "a change stops the swap even if the modification time was put back" {
   archive = Archive.read("mail")
   Fs.time += 1_000_000_000
   io.open_to_write("mail").write_at(5, "A")

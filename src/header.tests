@@ -21,7 +21,7 @@ test "a star counts in any X-Gmail-Labels field" {
   expect is_flagged("X-Gmail-Labels: Starred\nX-Gmail-Labels: Inbox\n\n")
 }
 
-test "a label may be folded in the middle" {
+test "a Gmail star is found in a label that's folded in the middle" {
   expect is_flagged("X-Gmail-Labels: =?UTF-8?Q?Caf=C3=A9,Star?=\r\n =?UTF-8?Q?red?=\r\n\r\n")
   expect not is_flagged("X-Gmail-Labels: Not\n Starred\n\n")
 }
@@ -45,7 +45,10 @@ table Name       | text: Str {
 
 data Line { name: Name, number: u16, is_folded: Bool }
 
-test "agrees with the library on a well-formed header" (lines: List<Line>, has_cr_lf: Bool) {
+test "a well-formed header is flagged just when extra/mbox says so" (
+  lines: List<Line>,
+  has_cr_lf: Bool,
+) {
   text = lines
       .map(line => {
         gap = if line.is_folded { "\n " } else { " " }

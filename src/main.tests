@@ -151,7 +151,8 @@ test "mail that was appended to an unfinished message isn't dropped with it" wit
   })
 }
 
-test "nor is mail with an undated From line, or with an old Mac's line endings" with scenarios {
+test "appended mail with an undated From line, or an old Mac's line endings, is kept"
+    with scenarios {
   ancient = stored("2020-05-01 08:00:00", "Ancient")
   contents = each(
     "{ancient.trim_end()}From bob@example.com\nX-Status: F\n\nHello.\n\n",
@@ -197,7 +198,7 @@ test "a flagged message doesn't lose what follows a From line in its body" with 
   })
 }
 
-test "nor if an empty line or a postscript comes after that From line" with scenarios {
+test "a flagged message is kept whole if its body has a From line with no header" with scenarios {
   rest = each("\nand then it stops.\n", "and then it stops.\nPS: call me\n", "")
   body = "The log says:\nFrom bob@example.com Fri May  1 07:00:00 2020\n{rest}"
   contents = stored("2020-05-01 08:00:00", "Flagged", "X-Status: F\n", body)
@@ -293,7 +294,7 @@ test "a folder's own data is kept, and takes no message's place" with scenarios 
   })
 }
 
-test "so is that of a second folder, which was appended to the archive" with scenarios {
+test "a second folder's own data, in the middle of the archive, is kept too" with scenarios {
   subject = "DON'T DELETE THIS MESSAGE -- FOLDER INTERNAL DATA"
   contents = stored("2027-01-06 08:00:00", "Recent")
     + stored("2026-11-01 08:00:00", subject, "X-IMAP: 1 2\n")
@@ -609,7 +610,7 @@ test "a month whose earliest message is deleted keeps its earliest other one too
   })
 }
 
-test "so does a week, and a month that begins in it, if the earliest is deleted" with scenarios {
+test "a week, and a month that begins in it, also keep their earliest undeleted" with scenarios {
   contents = [
     stored("2020-03-30 08:00:00", "Monday", "X-Status: D\n"),
     stored("2020-03-31 08:00:00", "Tuesday"),
@@ -628,7 +629,8 @@ test "so does a week, and a month that begins in it, if the earliest is deleted"
   })
 }
 
-test "so does a day, where a tie goes to the first in the file that isn't deleted" with scenarios {
+test "a day also keeps its earliest undeleted, and the first in the file wins a tie"
+    with scenarios {
   contents = [
     stored("2020-03-02 08:00:00", "Flagged and deleted", "X-Status: FD\n"),
     stored("2020-03-02 08:00:00", "First tie"),
@@ -774,7 +776,8 @@ test "a month also keeps its earliest message that's neither bulk nor deleted" w
   })
 }
 
-test "so does a week, and a month that begins in it, if the earliest is bulk" with scenarios {
+test "a week, and a month that begins in it, also keep their earliest that isn't bulk"
+    with scenarios {
   contents = [
     stored("2020-03-30 01:00:00", "Monday offer", from_shop, sender: "-"),
     stored("2020-03-30 09:00:00", "Monday letter", from_bob, sender: "-"),
@@ -796,7 +799,7 @@ test "so does a week, and a month that begins in it, if the earliest is bulk" wi
   })
 }
 
-test "a real run follows the rules too" with scenarios {
+test "a real run follows keep and bulk rules" with scenarios {
   contents = [
     stored("2020-03-02 01:00:00", "Offer", from_shop, sender: "-"),
     stored("2020-03-02 02:00:00", "Another offer", from_shop, sender: "-"),
@@ -882,7 +885,8 @@ test "subjects, labels and tags are matched, and a rule that matches nothing is 
   })
 }
 
-test "a match counts even if it changes nothing, and a real run goes on" with scenarios {
+test "a rule has matched even if it changes nothing, and an unmatched one stops no run"
+    with scenarios {
   with_archive(sample().join(""), () => {
     write_file(
       "rules",
@@ -992,7 +996,7 @@ test "the first drop rule that matches is listed, even for mail that's too old" 
   })
 }
 
-test "bulk or not, a dropped message takes none of a month's three places" with scenarios {
+test "bulk or not, mail that a drop rule takes has none of a month's three places" with scenarios {
   contents = [
     stored("2020-05-01 01:00:00", "News", unsubscribe, sender: news),
     stored("2020-05-02 01:00:00", "Oops", "X-Status: D\n", sender: "bob@example.com"),
@@ -1015,7 +1019,8 @@ test "bulk or not, a dropped message takes none of a month's three places" with 
   })
 }
 
-test "nor a week's, or that of a month that begins in the week" with scenarios {
+test "mail that a drop rule takes has no place in its week, or in a month that begins in it"
+    with scenarios {
   contents = [
     stored("2020-04-27 02:00:00", "Monday news", sender: news),
     stored("2020-04-28 09:00:00", "Lunch"),
@@ -1340,7 +1345,8 @@ test "a Content-Length holds whatever comes next, so the mail around it is judge
   })
 }
 
-test "it holds wherever the next From line is torn, and once more mail has come" with scenarios {
+test "a Content-Length holds wherever the next From line is torn, even once more mail has come"
+    with scenarios {
   line_ending = each("\n", "\r\n")
   next = "{line_ending}From cy@example.com Mon Jun  1 08:00:00 2020{line_ending}"
   wanted = with_pastes(2, "X-Status: F\n", line_ending) + next[..each(0..=next.size)]
@@ -1352,7 +1358,7 @@ test "it holds wherever the next From line is torn, and once more mail has come"
   })
 }
 
-test "it holds however long the letter and the empty lines are" with scenarios {
+test "a Content-Length holds however long the message and the empty lines are" with scenarios {
   wanted = with_pastes(2000, "X-Status: F\n", "\n") + "\n".repeat(300_000)
   with_archive(wanted + stored("2020-05-01 06:00:00", "Old"), () => {
     expect run_command("mail {tiers}").stderr.ends_with("kept 1 message and dropped 1\n")
@@ -1360,7 +1366,8 @@ test "it holds however long the letter and the empty lines are" with scenarios {
   })
 }
 
-test "a Content-Length that ends anywhere else joins no messages" with scenarios {
+test "a Content-Length that ends inside the next message, or past the file, joins nothing"
+    with scenarios {
   next = stored("2020-05-01 07:00:00", "Next", "From: ann@example.com\n")
   rest = "Hello.\n\n{next}"
   inside_next = each("Hello.\n\nF".size..rest.trim_end().size)
@@ -1379,7 +1386,7 @@ test "a rules file whose lines end in CR alone is refused, even after a comment"
   })
 }
 
-test "a drop rule for an address with nothing in its quotation marks takes just that"
+test "a drop rule for an address with nothing in its quotation marks takes no other's mail"
     with scenarios {
   prize = stored("2020-05-02 08:00:00", "Prize", "From: Prize <\"\"@example.com>\n", sender: "-")
   with_archive(stored("2020-05-01 08:00:00", "Lunch") + prize, () => {
@@ -1486,7 +1493,7 @@ test "an unusual first line starts a message if it's one name, or has a header" 
   })
 }
 
-test "prose that begins with From, or mail whose lines end in CR, is still no mbox" with scenarios {
+test "prose that begins with From, or mail whose lines end in CR, is no mbox" with scenarios {
   start =
     each("From the desk of Ann\n\n", "From root\rTo: ann\r\rHello.\n\n", "From: ann\n\n", "\u{c}")
   with_archive(start + lunch_and_minutes(), () => {

@@ -29,7 +29,7 @@ test "a whole address matches only itself, with or without quotation marks" {
   expect not meets(:from, value, "From: joann@example.com, ann@mail.example.com\n\n")
 }
 
-test "from takes the From line's sender too, and to doesn't" {
+test "a from rule matches the From line's sender too, and a to rule doesn't" {
   sender = each("ann@example.com", "<ann@example.com>", "ann@example.com (Ann)")
   value = each("ann@example.com", "@example.com")
   expect meets(:from, value, "From: bob@example.org\n\n", sender)
@@ -61,7 +61,7 @@ test "a label or a tag matches only as a whole" {
   )
 }
 
-test "has looks for a field's whole name, anywhere in the header" {
+test "a has rule looks for a field's whole name, anywhere in the header" {
   expect meets(:has, "List-Id", each("list-id:\n\n", "broken\nLIST-ID : x\r\n\r\n"))
   expect not meets(
     :has,
@@ -131,7 +131,11 @@ fn model_meets(line: Line, sender: Word, fields: [Field]) -> Bool {
   })
 }
 
-test "matches a slow model" (lines: List<Line>, sender: Word, fields: List<Field>) {
+test "a message's matches agree with a slow model" (
+  lines: List<Line>,
+  sender: Word,
+  fields: List<Field>,
+) {
   numbered = List.filled_by(lines.size, index => {
     line = lines[index]
     Rule { ..rule(line.action, line.test, line.word.text), line_number: index + 1 }

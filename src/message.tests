@@ -23,7 +23,7 @@ test "with no From field, the sender and the time are the From line's, and the s
   }
 }
 
-test "a time zone is taken into account" {
+test "a From line's time zone is taken into account" {
   expect summary_of("From 1@xxx Mon Jan 04 01:00:00 +0200 2027\nTo: ann\n\n").mail.received_at
     == at("2027-01-03 23:00:00")
 }

@@ -20,7 +20,7 @@ test "each tier keeps its earliest message, wherever that is in the file" {
     == [:drop(:monthly), :keep, :drop(:expired)]
 }
 
-test "a tie goes to the first in the file" {
+test "a tie in receipt time goes to the first in the file" {
   tied = each("2027-01-04 10:00:00", "2026-12-15 10:00:00", "2026-11-15 10:00:00")
   expect judge_times([tied, tied, tied]) is [:keep, :drop(_), :drop(_)]
 }
@@ -204,11 +204,11 @@ fn expect_model_agrees(mails: [Mail], policy: Policy, now: Moment) {
     == List.filled_by(mails.size, index => model_verdict(mails, index, calendar, policy.months))
 }
 
-test "matches a slow model" (samples: List<Sample>, small: SmallPolicy) {
+test "the verdicts agree with a slow model" (samples: List<Sample>, small: SmallPolicy) {
   expect_model_agrees(samples.map(sample => sample.mail()), small.policy(), at(tonight))
 }
 
-test "matches the model on two messages a day, for a month of nights" {
+test "the verdicts agree with the model on two messages a day, for a month of nights" {
   (deleted_of_seven, bulk_of_five, junk_of_three) = (each(0, 1, 4, 6), each(0, 3), each(0, 2))
   mails = List.filled_by(200, age => {
     (is_deleted, is_bulk) = (age % 7 < deleted_of_seven, age % 5 < bulk_of_five)
@@ -219,7 +219,7 @@ test "matches the model on two messages a day, for a month of nights" {
   expect_model_agrees(mails, usual, at(tonight) + 24h * each(0..31))
 }
 
-test "marks cost no message that would be kept without them, or after compacting" (
+test "deletion marks and bulk cost no message that's kept without them, or after compacting" (
   samples: List<Sample>,
   small: SmallPolicy,
 ) {

@@ -15,11 +15,11 @@ test "a rule is two words and the rest of the line, and every line is counted" {
     == [rule(3, :keep, :subject, "invoice  fÜr # 2"), rule(6, :bulk, :has, "list-id")]
 }
 
-test "a file with no rules is fine" {
+test "a rules file may have no rules in it" {
   expect parse("rules", each("", "\u{feff}", "\n", "#", " \t\r\n")).is_empty()
 }
 
-test "each test goes with each action" {
+test "a rule may pair any action with any test" {
   (action, test) = (each(Action.all), each(Test.all))
   value = each("@bank.example", "ann+x@host", "é@é.example")
   expect parse("rules", "\u{feff}{action.name} {test.name} {value}\n")
@@ -45,7 +45,7 @@ test "the first bad line is the one that's named" {
   expect refusal("# mine\n\nkeep has To\n{line}\nwrong\n") == (4, mistake)
 }
 
-test "an address has to be just one, with a domain" {
+test "a from or to rule needs just one address, with a domain" {
   test = each("from", "to")
   value = each(
     "bank.example",
@@ -69,7 +69,7 @@ test "a line that isn't UTF-8 is bad, even a comment, unless an earlier one is" 
   expect refusal(concat(["wrong\n", line])) == (1, :unknown_action)
 }
 
-test "any subject is read whole, or refused" (noise: List<u8>) {
+test "a subject rule's value is read whole, or else refused" (noise: List<u8>) {
   value = concat(["x", noise.filter(byte => byte != '\n'), "x"])
   contents = concat(["keep subject ", value])
   match value.utf8() {

@@ -16,7 +16,7 @@ test "each tier begins where the newer one ends" {
   expect schedule.tier_of(at("2026-10-31 23:59:59")) == :expired
 }
 
-test "with nothing to keep, only today is left" {
+test "with every count at 0, only today's mail hasn't expired" {
   schedule = Schedule(Policy { recent_days: 0, days: 0, weeks: 0, months: 0 }, at(thursday))
   expect schedule.tier_of(at("2027-01-07 00:00:00")) == :recent
   expect schedule.tier_of(at("2027-01-06 23:59:59")) == :expired
