@@ -8,48 +8,14 @@ import server/scenarios {
   write_file,
 }
 import ./boundaries
+import ./end_to_end/samples {
+  BodyLine, body_of, century, daily, lunch_and_minutes, minutes_listed, monthly, nothing,
+  pasted_offer, pruned_sample, sample, tiers, undated, undated_warning, weekly, with_dates_in_utc,
+}
 import ./helpers { at, stored }
 
-// On January 7, 2027, these tiers begin on January 5, December 31, December 14 and November 1.
-const tiers = "--recent 2 --days 5 --weeks 3 --months 2"
-
-// These put the mail of 2020 in the daily, the weekly or the monthly tier.
-const daily = "--days 20000 --weeks 0 --months 0"
-const weekly = "--days 7 --weeks 2000 --months 12"
-const monthly = "--days 0 --weeks 0 --months 1200"
-
-// This puts it in the monthly tier too, behind a daily and a weekly one.
-const century = "--days 7 --weeks 4 --months 1200"
-
-// With this, all mail is too old once it leaves the recent window.
-const nothing = "--days 0 --weeks 0 --months 0"
-
-const undated = "From bob@example.com\nSubject: Undated\n\nHello.\n\n"
-
-fn sample() -> List<Text> {
-  [
-    stored("2020-05-01 08:00:00", "Ancient"),
-    stored("2020-05-01 09:00:00", "Flagged", "X-Status: F\n"),
-    stored("2026-11-20 09:00:00", "Later in the month"),
-    stored("2026-11-03 09:00:00", "First of the month"),
-    undated,
-    stored("2026-12-15 09:00:00", "First of the week"),
-    stored("2026-12-20 09:00:00", "Later in the week"),
-    stored("2027-01-02 09:00:00", "First of the day"),
-    stored("2027-01-02 09:00:00", "Tied"),
-    stored("2027-01-06 09:00:00", "Recent"),
-    stored("2027-01-06 10:00:00", "Also recent"),
-  ]
-}
-
-fn pruned_sample() -> Text {
-  [1, 3, 4, 5, 7, 9, 10].map(index => sample()[index]).join("")
-}
-
-const undated_warning = "5\tkept: no receipt time\t-\tbob@example.com\tUndated\n"
-
 // Runs a test's commands on the night of January 7, 2027, with these contents in the file "mail".
-fn with_archive(contents: [u8], scene: fn()) {
+pub fn with_archive(contents: [u8], scene: fn()) {
   scenarios.run(main, autostart: false, files: [("mail", contents)], () => {
     scenarios.move_clock(at("2027-01-07 03:00:00") - Clock.now())
     scene()
@@ -207,22 +173,6 @@ test "a flagged message is kept whole if its body has a From line with no header
     expect read_file("mail") == contents
   })
 }
-
-// What a body may hold, short of another message's header. The reader takes the last four for the
-// start of a message.
-table BodyLine | text: Str {
-  prose        | "and so on"
-  empty        | ""
-  postscript   | "PS: call me"
-  clock_time   | "10:30 suits me"
-  web_address  | "https://example.com"
-  old_from     | "From bob@example.com Fri May  1 07:00:00 2020"
-  newer_from   | "From bob@example.com Sun Nov  1 07:00:00 2026"
-  undated_from | "From bob@example.com"
-  prose_from   | "From 10:00:00 on 5 May 2020 we meet"
-}
-
-fn body_of(lines: [BodyLine]) -> Text { lines.map(line => "{line.text}\n").join("") }
 
 test "a message that has to be kept is kept whole, whatever its body holds" (
   lines: List<BodyLine>,
@@ -1154,12 +1104,6 @@ test "only a date that's more than 720 hours earlier puts a From line in doubt" 
   })
 }
 
-fn lunch_and_minutes() -> Text {
-  stored("2020-05-01 08:00:00", "Lunch") + stored("2020-05-02 08:00:00", "Minutes")
-}
-
-const minutes_listed = "2\tone per month\t2020-05-02T08:00:00Z\tann@example.com\tMinutes\n"
-
 test "a log, prose or a From line inside a header doesn't cut a letter in two" with scenarios {
   log = "The log says:\nFrom bob@example.com Fri May  1 07:00:00 2020\nStatus: delivered\n"
   trip = "Your train:\nFrom London, 10:00 on 5 May 2020\nTo: Leeds\n\nSee you there.\n"
@@ -1284,19 +1228,6 @@ test "however messages are joined, pruning after each costs nothing that pruning
   })
 }
 
-const pasted_offer = """
-  See below.
-
-  From eve@example.com Sun May  3 08:00:00 2020
-  From: eve@example.com
-  Subject: Offer
-
-  400 a month?
-
-  So we agree on 500.
-
-  """
-
 test "a pasted message inside a Content-Length stays, before two empty lines or a torn From line"
     with scenarios {
   header = "X-Status: F\nContent-Length: {pasted_offer.size}\n"
@@ -1394,18 +1325,6 @@ test "a drop rule for an address with nothing in its quotation marks takes no ot
     expect run_command("mail {monthly} --rules rules -n").stdout
       == "2\tdropped by line 1\t2020-05-02T08:00:00Z\t\"\"@example.com\tPrize\n"
   })
-}
-
-fn with_dates_in_utc() -> Text {
-  dates = [
-    ("Fri May  1 08:00:00 2020", "Lunch"),
-    ("Sat May  2 08:00:00 GMT 2020", "Two"),
-    ("Sun May  3 08:00:00 2020 UTC", "Three"),
-    ("Mon May  4 08:30 2020", "Four"),
-    ("Tue May  5 08:00:00 PST 2020", "Five"),
-  ]
-
-  dates.map(((date, name)) => "From bob@example.com {date}\nSubject: {name}\n\nHello\n\n").join("")
 }
 
 test "a From line that says GMT or UTC, or gives no seconds, has a receipt time" with scenarios {
