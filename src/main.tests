@@ -1,16 +1,13 @@
-// These tests run the real main on a simulated machine.
-import sim
-import system { Disk }
-import tasks
+// These tests run the real main on a simulated machine. Those of each narrower topic have a file in
+// end_to_end/.
 import zone
 import server/scenarios {
-  CommandResult, check_all_or_nothing, check_concurrent, read_file, read_file_bytes, run_command,
-  write_file,
+  CommandResult, check_all_or_nothing, read_file, read_file_bytes, run_command, write_file,
 }
 import ./boundaries
 import ./end_to_end/samples {
   BodyLine, body_of, century, daily, lunch_and_minutes, minutes_listed, monthly, nothing,
-  pasted_offer, pruned_sample, sample, tiers, undated, undated_warning, weekly, with_dates_in_utc,
+  pasted_offer, pruned_sample, sample, tiers, undated_warning, weekly, with_dates_in_utc,
 }
 import ./helpers { at, stored }
 
@@ -44,13 +41,6 @@ test "the recent window is 30 days unless it's given" with scenarios {
   with_archive(contents, () => {
     expect run_command("mail {nothing} -n").stdout
       == "1\ttoo old\t2026-12-07T23:59:59Z\tann@example.com\tOut\n"
-  })
-}
-
-test "a subject can't add a line or a column, or control the terminal" with scenarios {
-  with_archive(stored("2020-05-01 08:00:00", "=?utf-8?q?a=0Ab=09c=1B[2J?="), () => {
-    expect run_command("mail {tiers} -n").stdout
-      == "1\ttoo old\t2020-05-01T08:00:00Z\tann@example.com\ta\u{fffd}b c\u{fffd}[2J\n"
   })
 }
 
@@ -363,289 +353,6 @@ test "whatever fails, the archive is the old one or the pruned one" with scenari
   scenarios.run(main_without_stale_lock, autostart: false, files: [("mail", contents)], () => {
     scenarios.move_clock(at("2027-01-07 03:00:00") - Clock.now())
     check_all_or_nothing("mail {tiers}", ignored_files: ["mail.lock"])
-  })
-}
-
-table Concurrent | arguments: Str {
-  dry_run        | "mail {tiers} --dry-run"
-  fewer_days     | "mail --recent 0 --days 9 --weeks 0 --months 0"
-  fewer_months   | "mail --recent 9 --days 0 --weeks 3 --months 0"
-}
-
-test "two runs at once act as if one ran after the other" (first: Concurrent, second: Concurrent)
-    with scenarios {
-  with_archive(sample().join(""), () => {
-    check_concurrent(first.arguments, second.arguments, busy: ["the archive is in use"])
-  })
-}
-
-// Calls `other` on the machine that has the archive, as another program.
-fn as_other_program<T>(other: concurrent fn() -> T fails io.Error) -> T {
-  scenarios.main_host().run_function(() => other() catch e { panic("{e}") })
-}
-
-// Starts a real run, and pauses it while `other` runs, for `longest_pause` at most. The test is
-// repeated with the pause at each file operation. The second result is none if the run ended first.
-fn run_interrupted<T>(
-  longest_pause: Duration,
-  other: concurrent fn() -> T fails io.Error,
-) -> (CommandResult, T?) {
-  last_operation = 50
-  operation = each(1..=last_operation)
-  results = sim.pause_at_file_operation(
-    operation,
-    longest_pause,
-    () => run_command("mail {tiers}"),
-    _ => as_other_program(other),
-  )
-
-  if operation == last_operation { expect results.1 is none }  // So no operation was left out.
-  results
-}
-
-// Adds a message as a delivery agent does. Returns false if the archive is locked, in which case
-// the agent would try again later.
-fn append_under_lock(text: Str) -> Bool {
-  file = io.open_to_write("mail", create: false)
-  if Disk.lock(file.handle, 0, 1 << 61, :exclusive) is :failed(:busy) { return false }
-  file.add(text)
-  true
-}
-
-test "mail that's delivered at any point of a run isn't lost" with scenarios {
-  with_archive(sample().join(""), () => {
-    arrival = stored("2027-01-07 03:00:00", "New")
-    (result, was_delivered) = run_interrupted(1m, () => append_under_lock(arrival))
-    if was_delivered != true {
-      expect result.exit_code == 0 and as_other_program(() => append_under_lock(arrival))
-    }
-
-    if result.exit_code == 3 {
-      expect read_file("mail") == sample().join("") + arrival
-    } else {
-      expect result.exit_code == 0 and read_file("mail") == pruned_sample() + arrival
-    }
-  })
-}
-
-// Stars a message in place, as Thunderbird does, which leaves the file's size as it was. Returns
-// false if the archive is locked or no longer has the message.
-fn star_under_lock() -> Bool {
-  file = io.open_to_write("mail", create: false)
-  if Disk.lock(file.handle, 0, 1 << 61, :exclusive) is :failed(:busy) { return false }
-  offset = io.read("mail").find_bytes("X-Mozilla-Status: 0001") else return false
-  file.write_at(offset, "X-Mozilla-Status: 0005")
-  true
-}
-
-test "mail that's flagged at any point of a run isn't lost" with scenarios {
-  unstarred = stored("2020-05-01 07:00:00", "Wanted", "X-Mozilla-Status: 0001\n")
-  starred = unstarred.replace("0001", "0005")
-  with_archive(unstarred + sample().join(""), () => {
-    (result, was_starred) = run_interrupted(1m, () => star_under_lock())
-    if was_starred != true {
-      expect result.exit_code == 0 and read_file("mail") == pruned_sample()
-    } else if result.exit_code == 3 {
-      expect read_file("mail") == starred + sample().join("")
-    } else {
-      expect result.exit_code == 0 and read_file("mail") == starred + pruned_sample()
-    }
-  })
-}
-
-test "a real run gives way to a delivery that holds the dot-lock" with scenarios {
-  contents = stored("2020-03-02 08:00:00", "First") + stored("2020-03-10 09:00:00", "Second")
-  with_archive(contents, () => {
-    write_file("mail.lock", "0\n")
-    result = run_command("mail {century}")
-    expect result.exit_code == 3 and result.stdout == "" and result.stderr.contains("mail.lock")
-    expect read_file("mail") == contents and read_file("mail.lock") == "0\n"
-
-    expect run_command("mail {century} --dry-run") == CommandResult {
-      stdout: "2\tone per month\t2020-03-10T09:00:00Z\tann@example.com\tSecond\n",
-      stderr: "would keep 1 message and drop 1\n",
-    }
-
-    expect run_command("mail {daily}")
-      == CommandResult { stderr: "kept 2 messages and dropped 0\n" }
-    expect read_file("mail") == contents and read_file("mail.lock") == "0\n"
-  })
-}
-
-test "a run removes its dot-lock, so the next one can take it" with scenarios {
-  contents = stored("2020-03-02 08:00:00", "First") + stored("2020-03-10 09:00:00", "Second")
-  with_archive(contents, () => {
-    expect run_command("mail {century}")
-      == CommandResult { stderr: "kept 1 message and dropped 1\n" }
-    expect run_command("mail --days 7 --weeks 4 --months 0")
-      == CommandResult { stderr: "kept 0 messages and dropped 1\n" }
-    expect read_file("mail") == "" and read_file("mail.lock") is none
-  })
-}
-
-// Adds a message as procmail does, under the dot-lock alone. It waits for the lock, and stalls
-// before the step with this number.
-fn append_under_dot_lock(text: Str, slow_step: Int) {
-  loop {
-    _ = io.create_new("mail.lock", replacing: none) catch io.Error { reason: :exists, .. } {
-      _ = tasks.sleep(1s)
-      continue
-    }
-
-    break
-  }
-
-  if slow_step == 1 { _ = tasks.sleep(1m) }
-  file = io.open_to_write("mail", create: false)
-  if slow_step == 2 { _ = tasks.sleep(1m) }
-  file.add(text[..60])
-  if slow_step == 3 { _ = tasks.sleep(1m) }
-  file.add(text[60..])
-  _ = take file
-  if slow_step == 4 { _ = tasks.sleep(1m) }
-  expect io.exists("mail.lock")
-  io.remove("mail.lock")
-}
-
-// The run is paused for half a second at most, so it goes on while the delivery waits or stalls.
-test "mail that's delivered under the dot-lock isn't lost, whenever it arrives" with scenarios {
-  with_archive(sample().join(""), () => {
-    arrival = stored("2027-01-07 03:00:00", "New")
-    slow_step = each(0..=4)
-    (result, delivery) = run_interrupted(500ms, () => append_under_dot_lock(arrival, slow_step))
-    delivered = if delivery is none { "" } else { arrival }
-    if result.exit_code == 3 {
-      expect delivery is not none and read_file("mail") == sample().join("") + delivered
-    } else {
-      expect result.exit_code == 0 and read_file("mail") == pruned_sample() + delivered
-    }
-  })
-}
-
-test "mail that's flagged in Evolution is kept" with scenarios {
-  contents = [
-    stored("2020-03-02 08:00:00", "First", "X-Evolution: 00000001-0010\n"),
-    stored("2020-03-10 09:00:00", "Contract", "X-Evolution: 00000002-0018\n"),
-    stored("2020-03-20 09:00:00", "Lunch", "X-Evolution: 00000008-0010\n"),
-    stored("2020-03-21 09:00:00", "Lease", "X-Evolution: 00000009-000c; flags=follow-up\n"),
-  ]
-
-  with_archive(contents.join(""), () => {
-    expect run_command("mail {century} -n") == CommandResult {
-      stdout: "3\tone per month\t2020-03-20T09:00:00Z\tann@example.com\tLunch\n",
-      stderr: "would keep 3 messages and drop 1\n",
-    }
-  })
-}
-
-test "a month whose earliest message is deleted keeps its earliest other one too" with scenarios {
-  contents = [
-    stored("2020-03-02 08:00:00", "Spam", "X-Mozilla-Status: 0009\n"),
-    stored("2020-03-03 08:00:00", "More spam", "X-Mozilla-Status: 0008\n"),
-    stored("2020-03-10 09:00:00", "Contract", "X-Mozilla-Status: 0001\n"),
-    stored("2020-03-20 09:00:00", "Note"),
-    stored("2020-04-06 09:00:00", "Rent"),
-    stored("2020-04-07 09:00:00", "Advert", "X-Status: D\n"),
-    stored("2020-04-08 09:00:00", "Minutes"),
-  ]
-
-  with_archive(contents.join(""), () => {
-    expect run_command("mail {century} -n").stdout == """
-      2\tone per month\t2020-03-03T08:00:00Z\tann@example.com\tMore spam
-      4\tone per month\t2020-03-20T09:00:00Z\tann@example.com\tNote
-      6\tone per month\t2020-04-07T09:00:00Z\tann@example.com\tAdvert
-      7\tone per month\t2020-04-08T09:00:00Z\tann@example.com\tMinutes
-
-      """
-  })
-}
-
-test "a week, and a month that begins in it, also keep their earliest undeleted" with scenarios {
-  contents = [
-    stored("2020-03-30 08:00:00", "Monday", "X-Status: D\n"),
-    stored("2020-03-31 08:00:00", "Tuesday"),
-    stored("2020-03-31 09:00:00", "Tuesday again"),
-    stored("2020-04-01 08:00:00", "Wednesday", "X-Evolution: 00000004-0012\n"),
-    stored("2020-04-02 08:00:00", "Thursday"),
-    stored("2020-04-03 08:00:00", "Friday"),
-  ]
-
-  with_archive(contents.join(""), () => {
-    expect run_command("mail {weekly} -n").stdout == """
-      3\tone per week\t2020-03-31T09:00:00Z\tann@example.com\tTuesday again
-      6\tone per week\t2020-04-03T08:00:00Z\tann@example.com\tFriday
-
-      """
-  })
-}
-
-test "a day also keeps its earliest undeleted, and the first in the file wins a tie"
-    with scenarios {
-  contents = [
-    stored("2020-03-02 08:00:00", "Flagged and deleted", "X-Status: FD\n"),
-    stored("2020-03-02 08:00:00", "First tie"),
-    stored("2020-03-02 08:00:00", "Second tie"),
-    stored("2020-03-03 10:00:00", "Later", "X-Status: D\n"),
-    stored("2020-03-03 09:00:00", "Earlier", "X-Status: A\nX-Status: D\n"),
-  ]
-
-  with_archive(contents.join(""), () => {
-    expect run_command("mail {daily} -n").stdout == """
-      3\tone per day\t2020-03-02T08:00:00Z\tann@example.com\tSecond tie
-      4\tone per day\t2020-03-03T10:00:00Z\tann@example.com\tLater
-
-      """
-  })
-}
-
-test "a subject that's folded with a tab is listed with a space" with scenarios {
-  with_archive(stored("2020-05-01 08:00:00", "Lunch\n\ton Friday"), () => {
-    expect run_command("mail {tiers} -n").stdout
-      == "1\ttoo old\t2020-05-01T08:00:00Z\tann@example.com\tLunch on Friday\n"
-  })
-}
-
-// What may come between two words of a subject, and how it's listed.
-table Gap       | written: Str        | listed: Str {
-  space         | " "                 | " "
-  tab           | "\t"                | " "
-  two_tabs      | "\t\t"              | "  "
-  space_fold    | "\n "               | " "
-  tab_fold      | "\n\t"              | " "
-  cr_lf_fold    | "\r\n\t "           | "  "
-  encoded_tab   | " =?utf-8?q?=09?= " | "   "
-  encoded_break | " =?utf-8?q?=0A?= " | " \u{fffd} "
-  escape        | "\u{1b}"            | "\u{fffd}"
-  vertical_tab  | "\u{b}"             | "\u{fffd}"
-}
-
-test "each tab in a subject is listed as a space, in a warning too" (gaps: List<Gap>)
-    with scenarios {
-  written = "a" + gaps.map(gap => "{gap.written}b").join("")
-  listed = "a" + gaps.map(gap => "{gap.listed}b").join("")
-  with_archive(stored("2020-05-01 08:00:00", written) + undated.replace("Undated", written), () => {
-    expect run_command("mail {tiers} -n") == CommandResult {
-      stdout: "1\ttoo old\t2020-05-01T08:00:00Z\tann@example.com\t{listed}\n",
-      stderr: "2\tkept: no receipt time\t-\tbob@example.com\t{listed}\nwould keep 1 message and drop 1\n",
-    }
-  })
-}
-
-test "the sender that's shown is the From field's first address, if it has one" with scenarios {
-  (header, shown) = each(
-    ("From: The Bank <Alerts@Mail.Bank.Example>\n", "Alerts@Mail.Bank.Example"),
-    ("from : \"a@bank.example\"\r\n\t<Evil@x.example>, b@x.example\r\n", "Evil@x.example"),
-    ("From: Nobody\nFrom: a@x.example\nFrom: b@x.example\n", "a@x.example"),
-    ("From: \"a\tb\"@x.example\n", "\"a\u{fffd}b\"@x.example"),
-    ("From: \"a@bank.example\"\n", "-"),
-    ("Reply-To: a@x.example\n\nFrom: b@x.example\n", "-"),
-  )
-  rest = "Subject: Hi\n{header}\nHello.\n\n"
-  with_archive("From - Mon Mar  2 08:00:00 2020\n{rest}From -\n{rest}", () => {
-    expect run_command("mail {tiers} -n") == CommandResult {
-      stdout: "1\ttoo old\t2020-03-02T08:00:00Z\t{shown}\tHi\n",
-      stderr: "2\tkept: no receipt time\t-\t{shown}\tHi\nwould keep 1 message and drop 1\n",
-    }
   })
 }
 
