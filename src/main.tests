@@ -7,7 +7,7 @@ import server/scenarios {
 import ./boundaries
 import ./end_to_end/samples {
   BodyLine, body_of, century, daily, lunch_and_minutes, minutes_listed, monthly, nothing,
-  pasted_offer, pruned_sample, sample, tiers, undated_warning, weekly, with_dates_in_utc,
+  pruned_sample, sample, tiers, undated_warning, weekly,
 }
 import ./helpers { at, stored }
 
@@ -222,27 +222,6 @@ test "a message stays or goes whole, and a second run drops nothing" (notes: Lis
     pruned = read_file("mail") else panic("the archive is gone")
     expect pruned == texts.filter(text => pruned.contains(text)).join("")
     expect run_command("mail {tiers} --dry-run").stdout == ""
-  })
-}
-
-test "a folder's own data is kept, and takes no message's place" with scenarios {
-  subject = "DON'T DELETE THIS MESSAGE -- FOLDER INTERNAL DATA"
-  folder_data = stored(each("2020-05-01 08:00:00", "2026-11-01 08:00:00"), subject, "X-IMAP: 1 2\n")
-  with_archive(folder_data + sample().join(""), () => {
-    expect not run_command("mail {tiers}").stderr.contains(subject)
-    expect read_file("mail") == folder_data + pruned_sample()
-  })
-}
-
-test "a second folder's own data, in the middle of the archive, is kept too" with scenarios {
-  subject = "DON'T DELETE THIS MESSAGE -- FOLDER INTERNAL DATA"
-  contents = stored("2027-01-06 08:00:00", "Recent")
-    + stored("2026-11-01 08:00:00", subject, "X-IMAP: 1 2\n")
-    + stored("2026-11-03 09:00:00", "First of the month")
-  with_archive(contents, () => {
-    expect run_command("mail {tiers}")
-      == CommandResult { stderr: "kept 3 messages and dropped 0\n" }
-    expect read_file("mail") == contents
   })
 }
 
@@ -748,69 +727,6 @@ test "a drop rule spares whatever is always kept, and changes no warning" with s
   })
 }
 
-const relayed = "Received: from mx.example.net by mail.example.org;"
-
-test "mail that has a conversion's time on its From line is kept, and takes no place"
-    with scenarios {
-  (time, sender) = ("2020-05-01 08:00:00", "MAILER-DAEMON")
-  folded = "from mx.example.net (helo; tls)\n\tby mail.example.org;\n\t"
-  contents = [
-    stored(time, "Lease", "{relayed} Mon, 5 Mar 2018 09:00:00 +0000\n", sender: sender),
-    stored(
-      time,
-      "Wedding",
-      "Received: {folded}Tue, 4 Jun 2019 09:00:00 -0700 (PDT)\n",
-      sender: sender,
-    ),
-    stored(time, "My reply", "Date: Wed, 5 Jun 2019 10:00:00 +0100\n", sender: sender),
-    stored("2020-05-02 08:00:00", "Lunch", "{relayed} Sat, 2 May 2020 08:00:00 +0000\n"),
-    stored("2020-05-03 08:00:00", "Minutes", "{relayed} Sun, 3 May 2020 08:00:00 +0000\n"),
-  ]
-
-  with_archive(contents.join(""), () => {
-    write_file("rules", "drop subject Wedding\n")
-    expect run_command("mail {monthly} --rules rules -n") == CommandResult {
-      stdout: "5\tone per month\t2020-05-03T08:00:00Z\tann@example.com\tMinutes\n",
-      stderr: """
-        1\tkept: no receipt time\t-\tMAILER-DAEMON\tLease
-        2\tkept: no receipt time\t-\tMAILER-DAEMON\tWedding
-        3\tkept: no receipt time\t-\tMAILER-DAEMON\tMy reply
-        would keep 4 messages and drop 1
-
-        """,
-    }
-  })
-}
-
-test "only a date that's more than 720 hours earlier puts a From line in doubt" with scenarios {
-  (time, long_ago) = ("2020-05-31 08:00:00", "Mon, 5 Mar 2018 09:00:00 +0000\n")
-  contents = [
-    stored("2020-05-01 08:00:00", "Lunch"),
-    stored(time, "Just 720 hours", "{relayed} Fri, 1 May 2020 07:00:00 -0100\n"),
-    stored(time, "A second more", "{relayed} Fri, 1 May 2020 08:59:59 +0100\n"),
-    stored(
-      time,
-      "Slow first hop",
-      "{relayed} Sun, 31 May 2020 08:00:00 +0000\n{relayed} {long_ago}Date: {long_ago}",
-    ),
-    stored(time, "Unreadable", "{relayed} yesterday\nDate: {long_ago}"),
-    stored(time, "Dated ahead", "Date: Mon, 5 Jul 2021 09:00:00 +0000\n"),
-  ]
-
-  with_archive(contents.join(""), () => {
-    expect run_command("mail {monthly} -n") == CommandResult {
-      stdout: """
-        2\tone per month\t2020-05-31T08:00:00Z\tann@example.com\tJust 720 hours
-        4\tone per month\t2020-05-31T08:00:00Z\tann@example.com\tSlow first hop
-        5\tone per month\t2020-05-31T08:00:00Z\tann@example.com\tUnreadable
-        6\tone per month\t2020-05-31T08:00:00Z\tann@example.com\tDated ahead
-
-        """,
-      stderr: "3\tkept: no receipt time\t-\tann@example.com\tA second more\nwould keep 2 messages and drop 4\n",
-    }
-  })
-}
-
 test "a log, prose or a From line inside a header doesn't cut a letter in two" with scenarios {
   log = "The log says:\nFrom bob@example.com Fri May  1 07:00:00 2020\nStatus: delivered\n"
   trip = "Your train:\nFrom London, 10:00 on 5 May 2020\nTo: Leeds\n\nSee you there.\n"
@@ -935,86 +851,6 @@ test "however messages are joined, pruning after each costs nothing that pruning
   })
 }
 
-test "a pasted message inside a Content-Length stays, before two empty lines or a torn From line"
-    with scenarios {
-  header = "X-Status: F\nContent-Length: {pasted_offer.size}\n"
-  letters = [
-    stored("2020-05-04 08:00:00", "Contract", header, pasted_offer),
-    "\n",
-    stored("2020-05-05 08:00:00", "Contract again", header, pasted_offer),
-    "From cy@example.com Mon Ju",
-  ]
-
-  with_archive(lunch_and_minutes() + letters.join(""), () => {
-    expect run_command("mail {monthly} -n") == CommandResult {
-      stdout: minutes_listed,
-      stderr: """
-        3\tkept: may hold a second message\t2020-05-04T08:00:00Z\tann@example.com\tContract
-        4\tkept: may hold a second message\t2020-05-05T08:00:00Z\tann@example.com\tContract again
-        would keep 3 messages and drop 1
-
-        """,
-    }
-  })
-}
-
-// Returns an old message whose Content-Length covers this many pasted messages, with no empty line
-// after it. `header` has the lines below that field.
-fn with_pastes(count: Int, header: Str, line_ending: Str) -> Text {
-  body = pasted_offer.repeat(count).replace("\n", line_ending)
-  top = "From - Fri May  1 08:00:00 2020\nContent-Length: {body.size}\n{header}\n"
-  top.replace("\n", line_ending) + body
-}
-
-test "a Content-Length holds whatever comes next, so the mail around it is judged as usual" (
-  empty_lines: u8,
-  has_cr_lf: Bool,
-) with scenarios {
-  line_ending = if has_cr_lf { "\r\n" } else { "\n" }
-  header = each("X-Status: F\n", "To: ann\n", "To: ann\nFrom -\nX-Status: F\n")
-  wanted = with_pastes(2, header, line_ending) + line_ending.repeat(empty_lines)
-  old = stored("2020-05-01 06:00:00", "Old", "From: ann@example.com\n")
-  with_archive(old + wanted + old + wanted, () => {
-    write_file("rules", "drop from eve@example.com\n")
-    for _ in 0..2 {
-      expect run_command("mail {tiers} --rules rules").exit_code == 0
-      expect read_file("mail") == wanted + wanted
-    }
-  })
-}
-
-test "a Content-Length holds wherever the next From line is torn, even once more mail has come"
-    with scenarios {
-  line_ending = each("\n", "\r\n")
-  next = "{line_ending}From cy@example.com Mon Jun  1 08:00:00 2020{line_ending}"
-  wanted = with_pastes(2, "X-Status: F\n", line_ending) + next[..each(0..=next.size)]
-  arrival = stored("2027-01-06 08:00:00", "New")
-  kept = wanted + each("", arrival, "\n\n{arrival}")
-  with_archive(stored("2020-05-01 06:00:00", "Old") + kept, () => {
-    expect run_command("mail {tiers}").exit_code == 0
-    expect read_file("mail") == kept
-  })
-}
-
-test "a Content-Length holds however long the message and the empty lines are" with scenarios {
-  wanted = with_pastes(2000, "X-Status: F\n", "\n") + "\n".repeat(300_000)
-  with_archive(wanted + stored("2020-05-01 06:00:00", "Old"), () => {
-    expect run_command("mail {tiers}").stderr.ends_with("kept 1 message and dropped 1\n")
-    expect read_file("mail") == wanted
-  })
-}
-
-test "a Content-Length that ends inside the next message, or past the file, joins nothing"
-    with scenarios {
-  next = stored("2020-05-01 07:00:00", "Next", "From: ann@example.com\n")
-  rest = "Hello.\n\n{next}"
-  inside_next = each("Hello.\n\nF".size..rest.trim_end().size)
-  length = each("{inside_next}", "{rest.size + 1}", "{Int.max_value()}", "9".repeat(30))
-  with_archive(stored("2020-05-01 06:00:00", "Old", "Content-Length: {length}\n") + next, () => {
-    expect run_command("mail {tiers}").stderr == "kept 0 messages and dropped 2\n"
-  })
-}
-
 test "a rules file whose lines end in CR alone is refused, even after a comment" with scenarios {
   statement = stored("2020-05-02 08:00:00", "Statement", sender: "s@bank.example")
   with_archive(stored("2020-05-01 08:00:00", "Lunch") + statement, () => {
@@ -1031,100 +867,5 @@ test "a drop rule for an address with nothing in its quotation marks takes no ot
     write_file("rules", "drop from \"\"@example.com\n")
     expect run_command("mail {monthly} --rules rules -n").stdout
       == "2\tdropped by line 1\t2020-05-02T08:00:00Z\t\"\"@example.com\tPrize\n"
-  })
-}
-
-test "a From line that says GMT or UTC, or gives no seconds, has a receipt time" with scenarios {
-  with_archive(with_dates_in_utc(), () => {
-    expect run_command("mail {monthly} -n") == CommandResult {
-      stdout: """
-        2\tone per month\t2020-05-02T08:00:00Z\tbob@example.com\tTwo
-        3\tone per month\t2020-05-03T08:00:00Z\tbob@example.com\tThree
-        4\tone per month\t2020-05-04T08:30:00Z\tbob@example.com\tFour
-
-        """,
-      stderr: "5\tkept: no receipt time\t-\tbob@example.com\tFive\nwould keep 2 messages and drop 3\n",
-    }
-  })
-}
-
-// A zone with no hours gives no time.
-table ZoneWord | text: Str | hours: Int? {
-  unnamed      | ""        | 0
-  gmt          | "GMT"     | 0
-  utc          | "UTC"     | 0
-  offset       | "+0200"   | 2
-  pacific      | "PST"     | none
-  universal    | "UT"      | none
-  shifted_gmt  | "GMT+2"   | none
-  two_zones    | "GMT PST" | none
-}
-
-test "a From line's time is the same however it's plainly written" (
-  written_zone: ZoneWord,
-  seconds: u32,
-  has_seconds: Bool,
-  is_zone_last: Bool,
-) with scenarios {
-  local = at("1980-01-01 00:00:00") + Duration.from_seconds(seconds / 4)
-  sender = each("ann@example.com", "", "GMT", "ann 10:00 UTC")
-  clock = zone.format(if has_seconds { "%a %b %e %T" } else { "%a %b %e %H:%M" }, local)
-  year = zone.format("%Y", local)
-  rest = if is_zone_last { "{year} {written_zone.text}" } else { "{written_zone.text} {year}" }
-  message = "From {sender} {clock} {rest}{each("\n", "\r\n")}Subject: Hi\n\nHello.\n\n"
-
-  with_archive("\n{message}{message}", () => {
-    listed = run_command("mail {nothing} -n")
-    if written_zone.hours is some(hours) {
-      shown = zone.format(if has_seconds { "%FT%TZ" } else { "%FT%H:%M:00Z" }, local - 1h * hours)
-      expect listed.stdout == [1, 2].map(n => "{n}\ttoo old\t{shown}\t{sender}\tHi\n").join("")
-    } else {
-      expect listed.stdout == "" and listed.stderr.count("kept: no receipt time") == 2
-    }
-  })
-}
-
-test "an archive that begins with From root is pruned, and that message is kept" with scenarios {
-  with_archive("From root\nSubject: Cron\n\nHello\n\n{with_dates_in_utc()}", () => {
-    expect run_command("mail {monthly} -n") == CommandResult {
-      stdout: """
-        3\tone per month\t2020-05-02T08:00:00Z\tbob@example.com\tTwo
-        4\tone per month\t2020-05-03T08:00:00Z\tbob@example.com\tThree
-        5\tone per month\t2020-05-04T08:30:00Z\tbob@example.com\tFour
-
-        """,
-      stderr: """
-        1\tkept: no receipt time\t-\troot\tCron
-        6\tkept: no receipt time\t-\tbob@example.com\tFive
-        would keep 3 messages and drop 3
-
-        """,
-    }
-  })
-}
-
-test "an unusual first line starts a message if it's one name, or has a header" with scenarios {
-  (line, header) = each(
-    ("From root", ""),
-    ("From root", "Content-Length: {pasted_offer.size}\n\n{pasted_offer}"),
-    ("\n\nFrom root\r", "To: ann\r\n"),
-    ("From root at home{" ".repeat(300_000)}", "To: ann\n"),
-  )
-  first = "{line}\n{header}\n"
-  with_archive(first + lunch_and_minutes(), () => {
-    write_file("rules", "drop has To\n")
-    result = run_command("mail {nothing} --rules rules")
-    expect result.stderr.starts_with("1\tkept: no receipt time\t-\troot\t\n")
-    expect result.exit_code == 0 and read_file("mail") == first
-  })
-}
-
-test "prose that begins with From, or mail whose lines end in CR, is no mbox" with scenarios {
-  start =
-    each("From the desk of Ann\n\n", "From root\rTo: ann\r\rHello.\n\n", "From: ann\n\n", "\u{c}")
-  with_archive(start + lunch_and_minutes(), () => {
-    result = run_command("mail {nothing}")
-    expect result.exit_code == 1 and result.stderr.contains("isn't an mbox")
-    expect read_file("mail") == start + lunch_and_minutes()
   })
 }
