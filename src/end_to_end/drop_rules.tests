@@ -2,7 +2,7 @@
 import server/scenarios { CommandResult, read_file, run_command, write_file }
 import ../helpers { stored }
 import ../main { with_archive }
-import ./samples { century, daily, monthly, nothing, weekly }
+import ./samples { century, daily, monthly, nothing, undated, undated_warning, weekly }
 
 const news = "n@news.example"
 const unsubscribe = "List-Unsubscribe: <mailto:x@example.com>\n"
@@ -193,5 +193,30 @@ test "a drop rule spares whatever is always kept, and changes no warning" with s
     result = run_command("mail {daily} --rules rules")
     expect result.stderr.lines().filter(line => line.has('\t')).join("\n") == warnings
     expect result.exit_code == 0 and read_file("mail") == spared + lunch
+  })
+}
+
+test "a drop rule spares each kind of flag, and mail that's undated, recent or in the future"
+    with scenarios {
+  contents = [
+    stored("2020-05-01 08:00:00", "Flagged", "X-Status: F\n"),
+    stored("2020-05-02 08:00:00", "Thunderbird star", "X-Mozilla-Status: 0005\n"),
+    stored("2020-05-03 08:00:00", "Gmail star", "X-Gmail-Labels: Inbox,Starred\n"),
+    stored("2020-05-04 08:00:00", "Invoice"),
+    undated,
+    stored("2020-05-05 08:00:00", "Junk", "X-Gmail-Labels: Not Starred\n"),
+    stored("2100-01-01 08:00:00", "From the future"),
+  ]
+
+  with_archive(contents.join(""), () => {
+    write_file("rules", "drop from @example.com\nkeep subject invoice\n")
+    expect run_command("mail {monthly} --rules rules -n") == CommandResult {
+      stdout: "6\tdropped by line 1\t2020-05-05T08:00:00Z\tann@example.com\tJunk\n",
+      stderr: "{undated_warning}would keep 6 messages and drop 1\n",
+    }
+
+    expect run_command("mail {nothing} --recent 20000 --rules rules")
+      == CommandResult { stderr: "{undated_warning}kept 7 messages and dropped 0\n" }
+    expect read_file("mail") == contents.join("")
   })
 }

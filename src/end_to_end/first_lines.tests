@@ -43,7 +43,7 @@ test "prose that begins with From, or mail whose lines end in CR, is no mbox" wi
     each("From the desk of Ann\n\n", "From root\rTo: ann\r\rHello.\n\n", "From: ann\n\n", "\u{c}")
   with_archive(start + lunch_and_minutes(), () => {
     result = run_command("mail {nothing}")
-    expect result.exit_code == 1 and result.stderr.contains("isn't an mbox")
+    expect result.exit_code == 1 and result.stdout == "" and result.stderr.contains("isn't an mbox")
     expect read_file("mail") == start + lunch_and_minutes()
   })
 }

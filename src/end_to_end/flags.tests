@@ -2,7 +2,7 @@
 import server/scenarios { CommandResult, run_command }
 import ../helpers { stored }
 import ../main { with_archive }
-import ./samples { century, daily, weekly }
+import ./samples { century, daily, nothing, weekly }
 
 test "mail that's flagged in Evolution is kept" with scenarios {
   contents = [
@@ -16,6 +16,28 @@ test "mail that's flagged in Evolution is kept" with scenarios {
     expect run_command("mail {century} -n") == CommandResult {
       stdout: "3\tone per month\t2020-03-20T09:00:00Z\tann@example.com\tLunch\n",
       stderr: "would keep 3 messages and drop 1\n",
+    }
+  })
+}
+
+test "in mail with CR LF endings, a flag counts below a broken line, but not in the body"
+    with scenarios {
+  contents = [
+    stored("2020-05-01 08:00:00", "Lunch\n\ton Friday"),
+    stored("2020-05-02 08:00:00", "=?utf-8?q?a=0Ab=09c=1B[2J?="),
+    stored("2020-05-03 08:00:00", "Flag below a broken line", "broken\nX-Status: F\n"),
+    stored("2020-05-04 08:00:00", "Flag in the body", body: "X-Status: F\n"),
+  ]
+
+  with_archive(contents.join("").replace("\n", "\r\n"), () => {
+    expect run_command("mail {nothing} -n") == CommandResult {
+      stdout: """
+        1\ttoo old\t2020-05-01T08:00:00Z\tann@example.com\tLunch on Friday
+        2\ttoo old\t2020-05-02T08:00:00Z\tann@example.com\ta\u{fffd}b c\u{fffd}[2J
+        4\ttoo old\t2020-05-04T08:00:00Z\tann@example.com\tFlag in the body
+
+        """,
+      stderr: "would keep 1 message and drop 3\n",
     }
   })
 }

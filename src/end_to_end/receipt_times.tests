@@ -55,6 +55,26 @@ test "a From line's time is the same however it's plainly written" (
   })
 }
 
+test "a From line's offset decides which month its message is in" with scenarios {
+  contents = [
+    stored("2020-04-15 08:00:00", "April"),
+    "From ann@example.com Fri May  1 01:00:00 +0200 2020\nSubject: Still April\n\nHello\n\n",
+    stored("2020-05-01 08:00:00", "Breakfast"),
+    "From ann@example.com Thu Apr 30 20:00:00 -0700 2020\nSubject: Already May\n\nHello\n\n",
+  ]
+
+  with_archive(contents.join(""), () => {
+    expect run_command("mail {monthly} -n") == CommandResult {
+      stdout: """
+        2\tone per month\t2020-04-30T23:00:00Z\tann@example.com\tStill April
+        3\tone per month\t2020-05-01T08:00:00Z\tann@example.com\tBreakfast
+
+        """,
+      stderr: "would keep 2 messages and drop 2\n",
+    }
+  })
+}
+
 const relayed = "Received: from mx.example.net by mail.example.org;"
 
 test "mail that has a conversion's time on its From line is kept, and takes no place"
@@ -114,6 +134,55 @@ test "only a date that's more than 720 hours earlier puts a From line in doubt" 
 
         """,
       stderr: "3\tkept: no receipt time\t-\tann@example.com\tA second more\nwould keep 2 messages and drop 4\n",
+    }
+  })
+}
+
+test "a header's date with no known zone is in UTC, but gmt on a From line is no time"
+    with scenarios {
+  contents = [
+    stored("2020-05-01 08:00:00", "Lunch"),
+    stored("2020-05-31 08:00:00", "No zone", "Date: Fri, 1 May 2020 08:00:00\n"),
+    stored("2020-05-31 08:00:00", "Unknown zone", "Date: Fri, 1 May 2020 07:59:59 XYZ\n"),
+    "From ann@example.com Sat May  2 08:00:00 gmt 2020\nSubject: Small letters\n\nHello\n\n",
+  ]
+
+  with_archive(contents.join(""), () => {
+    expect run_command("mail {monthly} -n") == CommandResult {
+      stdout: "2\tone per month\t2020-05-31T08:00:00Z\tann@example.com\tNo zone\n",
+      stderr: """
+        3\tkept: no receipt time\t-\tann@example.com\tUnknown zone
+        4\tkept: no receipt time\t-\tann@example.com\tSmall letters
+        would keep 3 messages and drop 1
+
+        """,
+    }
+  })
+}
+
+test "mail with a placeholder date is kept and reported, and folder data is just kept"
+    with scenarios {
+  contents = [
+    stored("2020-05-01 08:00:00", "Folder data", "X-IMAP: 1 2\n"),
+    stored("1970-01-01 00:00:00", "No date"),
+    stored("2001-09-17 00:00:00", "Patch one"),
+    stored("2001-09-17 00:00:00", "Patch two"),
+    stored("1970-01-01 00:00:01", "No date either"),
+    stored("2020-05-02 08:00:00", "Lunch"),
+    stored("2020-05-03 08:00:00", "Minutes"),
+  ]
+
+  with_archive(contents.join(""), () => {
+    expect run_command("mail {monthly} -n") == CommandResult {
+      stdout: "7\tone per month\t2020-05-03T08:00:00Z\tann@example.com\tMinutes\n",
+      stderr: """
+        2\tkept: no receipt time\t-\tann@example.com\tNo date
+        3\tkept: no receipt time\t-\tann@example.com\tPatch one
+        4\tkept: no receipt time\t-\tann@example.com\tPatch two
+        5\tkept: no receipt time\t-\tann@example.com\tNo date either
+        would keep 6 messages and drop 1
+
+        """,
     }
   })
 }

@@ -10,10 +10,12 @@ test "nothing is listed or changed unless there's just one rules file, and it's 
     ("bad.txt", u8(2), "bad.txt: line 3: the value has to be one address, or @ and a domain"),
     ("missing.txt", u8(1), "\"missing.txt\": no such file or folder"),
     ("empty.txt --rules=empty.txt", u8(2), "--rules was given twice (see --help)"),
+    ("empty.txt --rules=more.txt", u8(2), "--rules was given twice (see --help)"),
   )
   with_archive(sample().join(""), () => {
     write_file("bad.txt", "# mine\n\nkeep from bank.example\nkept to a@b.example\n")
     write_file("empty.txt", "")
+    write_file("more.txt", "keep has To\n")
     result = run_command("mail {tiers} --rules {files}{each("", " -n")}")
     expect result.exit_code == exit_code and result.stdout == ""
     expect result.stderr.starts_with("prune-mail: {complaint}\n")
