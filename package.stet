@@ -6,4 +6,5 @@ limits src/main.stet
   // line can name it. So it's the claims in src/archive.stet that say which files are changed.
   may edit anything
   only src/archive may use system.any_path
-  only src/archive, src/rules may use files
+  only src/archive may use files except files.read
+  only src/archive, src/rules, src/source may use files.read

@@ -8,6 +8,7 @@ import ./matching { Matcher }
 import ./message { Summary }
 import ./retention { Verdict, kept_indexes }
 import ./rules { Rule }
+import ./source { Source }
 import ./splitting { Splitter }
 
 // A message, and its place in the file. That runs from its From line up to the next one.
@@ -57,42 +58,6 @@ pub data InUse {}
 // Another program has the archive's dot-lock, or has left it behind.
 pub data DotLocked { lock: Path }
 
-// The archive's bytes, for one pass through them. `chunk` has those that were read last, up to
-// `end`.
-pub type Source { file: read io.File, chunk: List<u8> = [], end: Size = 0 }
-
-pub fn Source.next_chunk(edit self) -> List<u8>? {
-  @chunk = try @file.next_at(edit @end)
-  @chunk
-}
-
-// Makes the next chunk begin at `at`.
-pub fn Source.seek(edit self, at: Size) {
-  @chunk.clear()
-  @end = at
-}
-
-// Returns `size` bytes from anywhere in the file, or fewer if it ends first.
-pub fn Source.bytes_at(self, at: Size, size: Size) -> List<u8> {
-  offset = at - (@end - @chunk.size)
-  if @chunk.slice(offset, offset + size) is some(bytes) { return bytes }
-
-  var bytes = List.filled(size, u8(0))
-  bytes.truncate(@file.read_at(at, edit bytes))
-  bytes
-}
-
-// Returns the place of the first such byte from `start` on, or else the end of the file.
-pub fn Source.find_where(self, start: Size, is_wanted: fn(u8) -> Bool) -> Size {
-  var at = start
-  loop {
-    bytes = @bytes_at(at, max(at - start, 100))
-    if bytes.is_empty() { return at }
-    if bytes.find_where(is_wanted) is some(index) { return at + index }
-    at += bytes.size
-  }
-}
-
 // Only one message is in memory at a time.
 fn read_entries(file: io.File, edit matcher: Matcher) -> List<Entry> {
   claim if succeeds { leaves_no_gap(result) and cuts_no_message(result) }
@@ -115,7 +80,7 @@ fn read_entries(file: io.File, edit matcher: Matcher) -> List<Entry> {
     }
   }
 
-  var splitter = Splitter(), source = Source { file }, start: Size = 0, entries = List<Entry>()
+  var splitter = Splitter(), source = Source(file), start: Size = 0, entries = List<Entry>()
   while splitter.next(edit source) is some(next) {
     invariant leaves_no_gap(entries) and start == (entries.last()?.end else 0)
 

@@ -2,9 +2,9 @@
 // what's around them, so that's read from the file.
 import system
 import extra/mbox
-import ./archive { Source }
 import ./boundaries { Above }
 import ./header
+import ./source { Source }
 
 // A message, with what's above its From line and where in the file it ends.
 pub data Part { message: mbox.Message, above: Above, end: Size }
