@@ -3,8 +3,8 @@ stet 55 sha384:26ddffcae810c9e652173bd82c143449b901fbec22662ef3d37be99e9c436ea6b
 // All that this program may access. If its code needs more, stet check says what to add.
 limits src/main.stet
   // The dot-lock is beside the archive's real file, which may be in any folder, and no narrower
-  // line can name it. So it's the claims in src/archive.stet that say which files are changed.
+  // line can name it. So it's the claims of these modules that say which files are changed.
   may edit anything
-  only src/archive may use system.any_path
-  only src/archive may use files except files.read
-  only src/archive, src/rules, src/source may use files.read
+  only src/locks may use system.any_path
+  only src/archive, src/locks may use files except files.read
+  only src/archive, src/locks, src/rules, src/source may use files.read

@@ -4,6 +4,7 @@ import file_details
 import io
 import system { Disk, FileTime }
 import tasks
+import ./locks { DotLock, InUse, is_dot_lock }
 import ./matching { Matcher }
 import ./message { Summary }
 import ./retention { Verdict, kept_indexes }
@@ -51,12 +52,6 @@ spec fn stands_for(entry: Entry, summary: Summary) -> Bool {
     and (entry.summary == summary
       or (entry.summary.mail.is_protected and entry.summary.doubt is not none))
 }
-
-// Another program has changed the archive, or is about to, so a swap could lose mail.
-pub data InUse {}
-
-// Another program has the archive's dot-lock, or has left it behind.
-pub data DotLocked { lock: Path }
 
 // Only one message is in memory at a time.
 fn read_entries(file: io.File, edit matcher: Matcher) -> List<Entry> {
@@ -189,13 +184,14 @@ fn Archive.copy_kept(self, verdicts: [Verdict], edit out: file_changes.Writer) {
   }
 }
 
-// Takes the fcntl lock that mail programs use, and fails unless the archive is still as it was
-// read. The lock lasts until the result is dropped.
+// Takes the fcntl lock, and fails unless the archive is still as it was read. The lock lasts until
+// the result is dropped.
 //
 // It's only taken for the swap. A delivery that waited for it during a long copy would go on to
 // write to the old file.
 fn Archive.lock_if_unchanged(self) -> io.File {
-  // The last look comes under the lock, so nothing that honors it can slip in before the swap.
+  // The last look comes under the lock, so nothing that honors it can slip in before the swap. The
+  // claim spells out `locks.whole_file`, so that a slip there would break it.
   claim before io.stat(_) { Disk.lock(_, 0, 1 << 61, :exclusive) returned :done }
   claim if succeeds {
     last io.stat(path) returned now and path == @path and now == @as_read
@@ -209,57 +205,10 @@ fn Archive.lock_if_unchanged(self) -> io.File {
   claim before io.open_to_write(path, create, _) { path == @path and not create }
   claim never uses files except [files.read, io.open_to_write, Disk.lock]
 
-  // This can't be asked of a link.
-  if io.is_open_for_writing(system.any_path(io.real_path(@path))) == true { fail InUse {} }
-
-  locked = io.open_to_write(@path, create: false)
-  match Disk.lock(locked.handle, 0, 1 << 61, :exclusive) {
-    :done => {}
-    :failed(:busy) => fail InUse {}
-    :failed(reason) => fail locked.error(reason)
-  }
-
+  locked = locks.take_fcntl_lock(@path)
   if io.stat(@path) != @as_read { fail InUse {} }
   if file_details.metadata_of(@file).changed != @changed_at { fail InUse {} }
   locked
-}
-
-// The file ARCHIVE.lock, which a delivery creates before it opens the archive. It's kept open so
-// that no other file can be given its identity.
-type DotLock { path: Path, file: io.File }
-
-// Whether `lock` is the dot-lock of the file that `archive` leads to.
-spec fn is_dot_lock(lock: Path, archive: Path) -> Bool {
-  any io.real_path(link) returned real {
-    link == archive and lock == system.any_path("{real}.lock")
-  }
-}
-
-// Fails if the lock exists, however old it is.
-fn DotLock.create(archive: Path) -> DotLock {
-  claim before io.create_new(path, _) { is_dot_lock(path, archive) }
-  claim if succeeds {
-    last io.create_new(path, _) returned _ and result.path == path
-  }
-
-  claim never uses files except [files.read, io.create_new]
-
-  path = system.any_path("{io.real_path(archive)}.lock")
-  file = io.create_new(path, replacing: none) catch io.Error { reason: :exists, .. } {
-    fail DotLocked { lock: path }
-  }
-
-  DotLock { path, file }
-}
-
-// If someone has taken this lock for a stale one and replaced it, theirs is left alone.
-fn DotLock.release(take self) {
-  claim before io.remove(path, _) { path == @path }
-  claim never uses files except [files.read, io.remove]
-
-  is_ours = io.stat(@path) is some(found) and found.is_same_file(@file.stat())
-  _ = take @file
-  if is_ours { io.remove(@path) }
 }
 
 // Writes the kept messages to a hidden file beside the archive, which takes the archive's place

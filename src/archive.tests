@@ -1,6 +1,7 @@
 import file_trees
 import system { FakeDisk }
 import ./helpers { stored }
+import ./locks { DotLocked }
 
 const dropped = stored("2020-05-01 08:00:00", "Dropped")
 
@@ -71,7 +72,9 @@ test "a change stops the swap even if the modification time was put back" {
 test "a program that has the archive locked, or open for writing, stops the swap" {
   is_writer = each(true, false)
   other = if is_writer { io.open_to_write("mail") } else { io.open("mail") }
-  if not is_writer { expect Disk.lock(other.handle, 0, 1 << 61, :shared) == :done }
+  if not is_writer {
+    expect Disk.lock(other.handle, 0, locks.whole_file, :shared) == :done
+  }
 
   expect Archive.read("mail").replace(verdicts) fails InUse {}
   expect Fs.files.keys() == ["mail"] and Fs.files["mail"] == original()

@@ -1,7 +1,8 @@
 // prune-mail ARCHIVE --days N --weeks N --months N [--recent N] [--rules FILE] [--dry-run]
 import cli
 import io
-import ./archive { Archive, DotLocked, InUse }
+import ./archive { Archive }
+import ./locks { DotLocked, InUse }
 import ./report
 import ./retention
 import ./rules { BadLine }

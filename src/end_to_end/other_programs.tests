@@ -5,6 +5,7 @@ import system { Disk }
 import tasks
 import server/scenarios { CommandResult, check_concurrent, read_file, run_command, write_file }
 import ../helpers { stored }
+import ../locks { whole_file }
 import ../main { with_archive }
 import ./samples { century, daily, pruned_sample, sample, tiers }
 
@@ -79,7 +80,7 @@ fn run_interrupted<T>(
 // the agent would try again later.
 fn append_under_lock(text: Str) -> Bool {
   file = io.open_to_write("mail", create: false)
-  if Disk.lock(file.handle, 0, 1 << 61, :exclusive) is :failed(:busy) { return false }
+  if Disk.lock(file.handle, 0, whole_file, :exclusive) is :failed(:busy) { return false }
   file.add(text)
   true
 }
@@ -104,7 +105,7 @@ test "mail that's delivered at any point of a run isn't lost" with scenarios {
 // false if the archive is locked or no longer has the message.
 fn star_under_lock() -> Bool {
   file = io.open_to_write("mail", create: false)
-  if Disk.lock(file.handle, 0, 1 << 61, :exclusive) is :failed(:busy) { return false }
+  if Disk.lock(file.handle, 0, whole_file, :exclusive) is :failed(:busy) { return false }
   offset = io.read("mail").find_bytes("X-Mozilla-Status: 0001") else return false
   file.write_at(offset, "X-Mozilla-Status: 0005")
   true
