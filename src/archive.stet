@@ -4,16 +4,11 @@ import file_details
 import io
 import system { Disk, FileTime }
 import tasks
+import ./entries { Entry, cuts_no_message, leaves_no_gap, read_entries }
 import ./locks { DotLock, InUse, is_dot_lock }
 import ./matching { Matcher }
-import ./message { Summary }
 import ./retention { Verdict, kept_indexes }
 import ./rules { Rule }
-import ./source { Source }
-import ./splitting { Splitter }
-
-// A message, and its place in the file. That runs from its From line up to the next one.
-pub data Entry { start: Size, end: Size, summary: Summary }
 
 // `as_read` and `changed_at` describe the file from before `entries` were read. A program can put
 // the modification time back after an edit, but not `changed_at`, which is the ctime.
@@ -27,70 +22,6 @@ pub type Archive {
 }
   claim leaves_no_gap(@entries) and cuts_no_message(@entries)
 
-// Whether the first entry starts the file, and each of the others starts where the last one ends.
-spec fn leaves_no_gap(entries: [Entry]) -> Bool {
-  every index, entry in entries {
-    entry.start == if index == 0 { 0 } else { entries[index - 1].end }
-  }
-}
-
-// Whether both sides are protected, wherever the reader may have cut a message in two.
-spec fn cuts_no_message(entries: [Entry]) -> Bool {
-  every index in 1..entries.size {
-    if entries[index].summary.doubt == :may_be_fragment {
-      entries[index - 1].summary.mail.is_protected and entries[index].summary.mail.is_protected
-    }
-  }
-}
-
-// Whether an entry has this summary, or differs from it only by being kept and reported.
-spec fn stands_for(entry: Entry, summary: Summary) -> Bool {
-  entry.summary.mail.received_at == summary.mail.received_at
-    and entry.summary.mail.is_deleted == summary.mail.is_deleted
-    and entry.summary.mail.is_bulk == summary.mail.is_bulk
-    and entry.summary.mail.drop_line == summary.mail.drop_line
-    and (entry.summary == summary
-      or (entry.summary.mail.is_protected and entry.summary.doubt is not none))
-}
-
-// Only one message is in memory at a time.
-fn read_entries(file: io.File, edit matcher: Matcher) -> List<Entry> {
-  claim if succeeds { leaves_no_gap(result) and cuts_no_message(result) }
-
-  // The reader gets to the end of the file, since the copy would lack whatever it hadn't reached.
-  claim if succeeds { last Splitter.next returned none }
-
-  // Each message that it gives is summarized once, and the entries follow those summaries.
-  claim before message.summarize(given, above, used) {
-    last Splitter.next returned some(next)
-      and given == next.message
-      and above == next.above
-      and used.rules == (old matcher).rules
-  }
-
-  claim if succeeds { Splitter.next.calls.size == result.size + 1 }
-  claim if succeeds {
-    result.size == message.summarize.calls.size and every index, call in message.summarize.calls {
-      call.result is some(summary) and stands_for(result[index], summary)
-    }
-  }
-
-  var splitter = Splitter(), source = Source(file), start: Size = 0, entries = List<Entry>()
-  while splitter.next(edit source) is some(next) {
-    invariant leaves_no_gap(entries) and start == (entries.last()?.end else 0)
-
-    summary = message.summarize(next.message, next.above, edit matcher)
-    if summary.doubt == :may_be_fragment and edit entries.last() is some(previous) {
-      previous.summary.keep_with_fragment()
-    }
-
-    entries.push(Entry { start, end: next.end, summary })
-    start = next.end
-  }
-
-  entries
-}
-
 // Waits for the disk's clock to tick. An edit that keeps the file's size, as setting a flag may,
 // leaves no trace if it comes in the same tick as the one before it.
 fn wait_for_tick(changed_at: FileTime) {
@@ -98,7 +29,7 @@ fn wait_for_tick(changed_at: FileTime) {
   _ = tasks.sleep(if has_coarse_clock { 2s } else { 20ms })
 }
 
-pub fn Archive.read(path: Path, user_rules: [Rule] = []) -> Archive {
+pub fn Archive.read(path: Path, user_rules: [Rule]) -> Archive {
   claim if succeeds { result.path == path and result.file.name == path.display() }
   claim if succeeds {
     last read_entries(_, _) returned entries and result.entries == entries

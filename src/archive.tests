@@ -24,7 +24,7 @@ with Fs, Disk, FileInfo, FileControl = disk_with_archive()
 
 test "the pruned copy is fully written and synced before it replaces the original" {
   pruned = concat([kept(), kept()])
-  Archive.read("mail").replace(verdicts)
+  Archive.read("mail", []).replace(verdicts)
 
   expect Disk.publish.calls.size == 1
   expect before Disk.publish(_, _, _) {
@@ -38,17 +38,17 @@ test "the pruned copy is fully written and synced before it replaces the origina
 
 test "a full disk leaves the original, and no copy" {
   Fs.free_bytes = 400_000
-  expect Archive.read("mail").replace(verdicts) fails io.Error { reason: :full, .. }
+  expect Archive.read("mail", []).replace(verdicts) fails io.Error { reason: :full, .. }
   expect Fs.files.keys() == ["mail"] and Fs.files["mail"] == original()
 }
 
 test "with nothing to drop, the archive isn't written" {
-  Archive.read("mail").replace([:keep, :keep, :keep])
+  Archive.read("mail", []).replace([:keep, :keep, :keep])
   expect Disk.write_at never called and Disk.publish never called
 }
 
 test "a change since the archive was read stops the swap, even if the size is the same" {
-  archive = Archive.read("mail")
+  archive = Archive.read("mail", [])
   Fs.time += 1_000_000_000
   io.open_to_write("mail").write_at(5, "A")
   edited = io.read("mail")
@@ -58,7 +58,7 @@ test "a change since the archive was read stops the swap, even if the size is th
 }
 
 test "a change stops the swap even if the modification time was put back" {
-  archive = Archive.read("mail")
+  archive = Archive.read("mail", [])
   Fs.time += 1_000_000_000
   io.open_to_write("mail").write_at(5, "A")
   file_details.set_times("mail", archive.as_read.modified, archive.as_read.modified)
@@ -76,12 +76,12 @@ test "a program that has the archive locked, or open for writing, stops the swap
     expect Disk.lock(other.handle, 0, locks.whole_file, :shared) == :done
   }
 
-  expect Archive.read("mail").replace(verdicts) fails InUse {}
+  expect Archive.read("mail", []).replace(verdicts) fails InUse {}
   expect Fs.files.keys() == ["mail"] and Fs.files["mail"] == original()
 }
 
 test "a power cut after a run doesn't bring its dot-lock back" {
-  Archive.read("mail").replace(verdicts)
+  Archive.read("mail", []).replace(verdicts)
   Disk.restart(each(0..10))
   expect Fs.files.keys() == ["mail"] and Fs.files["mail"] == concat([kept(), kept()])
 }
@@ -93,7 +93,7 @@ test "whatever has the lock's name stops the swap, and is left alone" {
     else => file_details.make_symlink("nowhere", "mail.lock")
   }
 
-  expect Archive.read("mail").replace(verdicts) fails DotLocked { .. }
+  expect Archive.read("mail", []).replace(verdicts) fails DotLocked { .. }
   expect io.list_names(".") == ["mail", "mail.lock"] and Fs.files["mail"] == original()
 }
 
@@ -111,7 +111,7 @@ test "whichever call fails, no other file changes, and a lock that is left is na
   for name in neighbors { io.save("./{name}", name) }
   file_details.make_symlink("mail", "link")
   names = io.list_names(".")
-  archive = Archive.read("link")
+  archive = Archive.read("link", [])
 
   call = each(0..=60)
   Fs.failing_calls = [call]

@@ -2,7 +2,7 @@
 import io
 import printf
 import time
-import ./archive { Entry }
+import ./entries { Entry }
 import ./retention { Verdict }
 import ./rules { Rule }
 
