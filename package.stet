@@ -6,5 +6,5 @@ limits src/main.stet
   // line can name it. So it's the claims of these modules that say which files are changed.
   may edit anything
   only src/locks may use system.any_path
-  only src/archive, src/locks may use files except files.read
-  only src/archive, src/locks, src/rules, src/source may use files.read
+  only src/archive, src/copying, src/locks may use files except files.read
+  only src/archive, src/copying, src/locks, src/rules, src/source may use files.read

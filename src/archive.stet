@@ -4,10 +4,11 @@ import file_details
 import io
 import system { Disk, FileTime }
 import tasks
+import ./copying { copy_kept }
 import ./entries { Entry, cuts_no_message, leaves_no_gap, read_entries }
 import ./locks { DotLock, InUse, is_dot_lock }
 import ./matching { Matcher }
-import ./retention { Verdict, kept_indexes }
+import ./retention { Verdict }
 import ./rules { Rule }
 
 // `as_read` and `changed_at` describe the file from before `entries` were read. A program can put
@@ -64,57 +65,6 @@ pub fn Archive.read(path: Path, user_rules: [Rule]) -> Archive {
   Archive { path, file, as_read, changed_at, entries, unmatched_rules: matcher.unmatched() }
 }
 
-// Copies a message just as it's stored. `mbox.write` wouldn't do, since it rewrites the From line,
-// changes the quoting and leaves out Content-Length.
-fn Archive.copy_entry(self, entry: Entry, edit out: file_changes.Writer) {
-  claim before file_changes.Writer.add(_, bytes) {
-    last io.File.read_exact(file, at, size) returned some(stored)
-      and file.name == @file.name
-      and at == entry.start
-      and at + size == entry.end
-      and bytes == stored
-  }
-
-  claim if succeeds {
-    file_changes.Writer.add.calls.size == 1 and file_changes.Writer.add never failed
-  }
-
-  claim never uses files except [files.read, file_changes.Writer.add]
-
-  size = entry.end - entry.start
-  bytes = @file.read_exact(entry.start, size) else fail InUse {}
-  out.add(bytes)
-}
-
-fn Archive.copy_kept(self, verdicts: [Verdict], edit out: file_changes.Writer) {
-  require verdicts.size == @entries.size
-
-  // The copy gets each kept message in turn, and nothing else.
-  claim before Archive.copy_entry(_, entry, _) {
-    kept_indexes(verdicts).get(Archive.copy_entry.calls.size) is some(index)
-      and entry == @entries[index]
-  }
-
-  claim if succeeds {
-    Archive.copy_entry.calls.size == kept_indexes(verdicts).size and Archive.copy_entry never failed
-  }
-
-  claim never uses files except [Archive.copy_entry]
-
-  for index, entry in @entries {
-    invariant Archive.copy_entry.calls.size
-      == range_list(0, index).count(at => verdicts.get(at) == :keep)
-
-    proof range_list_join(0, index, verdicts.size)
-    proof filter_join(
-      range_list(0, index),
-      range_list(index, verdicts.size),
-      at => verdicts.get(at) == :keep,
-    )
-    if verdicts[index] is :keep { @copy_entry(entry, edit out) }
-  }
-}
-
 // Takes the fcntl lock, and fails unless the archive is still as it was read. The lock lasts until
 // the result is dropped.
 //
@@ -149,11 +99,8 @@ pub fn Archive.replace(self, verdicts: [Verdict]) {
 
   // The swap comes only after the one copy is complete and synced, and the archive has passed its
   // last look.
-  claim before Archive.copy_kept(archive, given, _) {
-    archive.entries == @entries
-      and archive.file.name == @file.name
-      and given == verdicts
-      and Archive.copy_kept never called
+  claim before copy_kept(file, entries, given, _) {
+    entries == @entries and file.name == @file.name and given == verdicts and copy_kept never called
   }
 
   claim never uses files except [
@@ -161,12 +108,12 @@ pub fn Archive.replace(self, verdicts: [Verdict]) {
     io.sync_parent,
     file_changes.save_by_writer,
     file_changes.Writer.sync,
-    Archive.copy_kept,
+    copy_kept,
     Archive.lock_if_unchanged,
     DotLock.create,
     DotLock.release,
   ]
-  claim before file_changes.Writer.sync(_) { Archive.copy_kept returned _ }
+  claim before file_changes.Writer.sync(_) { copy_kept returned _ }
   claim before Archive.lock_if_unchanged(_) { file_changes.Writer.sync returned _ }
   claim before Disk.publish(_, _, _) { Archive.lock_if_unchanged returned _ }
 
@@ -204,7 +151,7 @@ pub fn Archive.replace(self, verdicts: [Verdict]) {
   // The locks are out here so that they last until after the swap.
   var dot_lock: DotLock? = none, lock: io.File? = none
   file_changes.save_by_writer(@path, out => {
-    @copy_kept(verdicts, edit out)
+    copy_kept(@file, @entries, verdicts, edit out)
 
     // The save would sync anyway, but that's slow, and has to come before the last look.
     out.sync()
