@@ -1,6 +1,7 @@
 // Notices where the reader may have divided the archive in the wrong place.
 import extra/mbox
-import ./header { line_end, starts_empty_line, starts_line, starts_with_empty_line }
+import ./header
+import ./lines { line_end, starts_empty_line, starts_line, starts_with_empty_line }
 
 // Whether a line that starts at `at` has a field's name and then a colon, and isn't a web address.
 spec fn starts_field(bytes: [u8], at: Int, colon: Int) -> Bool {

@@ -3,15 +3,7 @@
 import zone
 import extra/mime
 import ./address
-
-pub spec fn starts_line(bytes: [u8], at: Int) -> Bool {
-  0 <= at < bytes.size and (at == 0 or bytes[at - 1] == '\n')
-}
-
-pub spec fn starts_empty_line(bytes: [u8], at: Int) -> Bool {
-  starts_line(bytes, at)
-    and (bytes[at] == '\n' or (bytes[at] == '\r' and bytes.get(at + 1) == '\n'))
-}
+import ./lines { line_end, starts_empty_line, starts_with_empty_line }
 
 // A field ends with the message, or at a line break that no indent follows.
 spec fn ends_field(bytes: [u8], at: Int) -> Bool {
@@ -101,16 +93,6 @@ pub spec fn has_deletion_mark(bytes: [u8]) -> Bool {
       is_field_at(bytes, start, end) and shows_deletion(bytes[start..end])
     }
   }
-}
-
-pub fn starts_with_empty_line(bytes: [u8]) -> Bool { bytes is ['\n', ..] | ['\r', '\n', ..] }
-
-pub fn line_end(bytes: [u8], start: Size) -> Size {
-  require start <= bytes.size
-  claim start <= result <= bytes.size and (result == bytes.size or bytes[result] == '\n')
-  claim every at in start..result { bytes[at] != '\n' }
-
-  start + bytes[start..].find_or_end('\n')
 }
 
 fn field_end(bytes: [u8], start: Size) -> Size {
