@@ -1,5 +1,5 @@
-// Finds the fields of a message's header, and the flags among them. The libraries stop at a
-// malformed line, and so would miss a flag that a mail reader has added below it.
+// Finds the fields of a message's header. The libraries stop at a malformed line, and so would miss
+// a flag that a mail reader has added below it.
 import zone
 import extra/mime
 import ./address
@@ -12,7 +12,7 @@ spec fn ends_field(bytes: [u8], at: Int) -> Bool {
 
 // Whether `bytes[start..end]` is one whole field, above the first empty line. A malformed line
 // counts as a field.
-spec fn is_field_at(bytes: [u8], start: Int, end: Int) -> Bool {
+pub spec fn is_field_at(bytes: [u8], start: Int, end: Int) -> Bool {
   0 <= start < end <= bytes.size
     and (start == 0 or ends_field(bytes, start - 1))
     and ends_field(bytes, end)
@@ -30,69 +30,6 @@ spec fn is_field_of(bytes: [u8], field: [u8]) -> Bool {
 
 pub spec fn is_named(field: [u8], name: Str) -> Bool {
   field.has(':') and field.cut(':').0.trim_end().equals_no_case_ascii(name)
-}
-
-spec fn lists_star(labels: [u8]) -> Bool {
-  labels.parts(',').any(label => label.trim() == "Starred")
-}
-
-// The number in an X-Evolution field, which comes after the last dash that's before any semicolon.
-// It's 0 if there's none.
-spec fn evolution_number(value: [u8]) -> Int {
-  written = value.cut(';').0.cut_last('-').1 else return 0
-  digits = written.trim()
-  if digits.all(digit => digit_of(digit) < 16) { value_of_digits(digits, 16) } else { 0 }
-}
-
-// Whether a field is one of the four flags. This leaves out a label that has to be decoded.
-spec fn shows_flag(field: [u8]) -> Bool {
-  value = field.cut(':').1 else return false
-  (is_named(field, "X-Status") and value.has('F'))
-    or (is_named(field, "X-Mozilla-Status")
-      and value.trim().parse_digits(16) is some(bits)
-      and bits % 8 >= 4)
-    or (is_named(field, "X-Evolution") and evolution_number(value) % 16 >= 8)
-    or (is_named(field, "X-Gmail-Labels") and lists_star(value))
-}
-
-spec fn may_show_flag(field: [u8]) -> Bool {
-  shows_flag(field) or is_named(field, "X-Gmail-Labels")
-}
-
-// Whether a message has a flag anywhere in its header.
-pub spec fn has_flag(bytes: [u8]) -> Bool {
-  any start in 0..bytes.size {
-    any end in 0..=bytes.size {
-      is_field_at(bytes, start, end) and shows_flag(bytes[start..end])
-    }
-  }
-}
-
-// The same, but any list of Gmail's labels will do.
-pub spec fn may_have_flag(bytes: [u8]) -> Bool {
-  any start in 0..bytes.size {
-    any end in 0..=bytes.size {
-      is_field_at(bytes, start, end) and may_show_flag(bytes[start..end])
-    }
-  }
-}
-
-spec fn shows_deletion(field: [u8]) -> Bool {
-  value = field.cut(':').1 else return false
-  (is_named(field, "X-Status") and value.has('D'))
-    or (is_named(field, "X-Mozilla-Status")
-      and value.trim().parse_digits(16) is some(bits)
-      and bits % 16 >= 8)
-    or (is_named(field, "X-Evolution") and evolution_number(value) % 4 >= 2)
-}
-
-// Whether any field of a message's header marks it as deleted.
-pub spec fn has_deletion_mark(bytes: [u8]) -> Bool {
-  any start in 0..bytes.size {
-    any end in 0..=bytes.size {
-      is_field_at(bytes, start, end) and shows_deletion(bytes[start..end])
-    }
-  }
 }
 
 fn field_end(bytes: [u8], start: Size) -> Size {
@@ -195,56 +132,4 @@ pub fn author(fields: [[u8]]) -> Text? {
   }
 
   none
-}
-
-fn has_star(labels: [u8]) -> Bool {
-  claim result == lists_star(labels)
-
-  labels.split(',').any(label => label.trim() == "Starred")
-}
-
-// Returns the low four bits of the number in an X-Evolution value, such as "0000002a-0018; tags=x",
-// or 0 if it has none. They're all in the last digit, so the number may be of any length.
-fn evolution_bits(value: [u8]) -> Int {
-  claim result == evolution_number(value) % 16
-
-  written = value.cut(';').0.cut_last('-').1 else return 0
-  digits = written.trim()
-  if digits.any(digit => digit.to_digit(16) is none) { return 0 }
-  digits.last()?.to_digit(16) else 0
-}
-
-const thunderbird_star = 4
-const thunderbird_deleted = 8
-const evolution_deleted = 2
-const evolution_flag = 8
-
-pub fn is_flag(field: [u8]) -> Bool {
-  claim if shows_flag(field) { result }
-  claim if result { may_show_flag(field) }
-
-  (name, value) = split_field(field) else return false
-  if name.equals_no_case_ascii("X-Status") { return value.has('F') }
-  if name.equals_no_case_ascii("X-Mozilla-Status") {
-    return value.trim().parse_digits(16) is some(bits) and (bits & thunderbird_star) != 0
-  }
-
-  if name.equals_no_case_ascii("X-Evolution") {
-    return (evolution_bits(value) & evolution_flag) != 0
-  }
-
-  // Gmail's export writes a flag as a label, and encodes the list if it isn't all ASCII.
-  name.equals_no_case_ascii("X-Gmail-Labels") and (has_star(value) or has_star(decode(value)))
-}
-
-pub fn marks_deleted(field: [u8]) -> Bool {
-  claim result == shows_deletion(field)
-
-  (name, value) = split_field(field) else return false
-  if name.equals_no_case_ascii("X-Status") { return value.has('D') }
-  if name.equals_no_case_ascii("X-Mozilla-Status") {
-    return value.trim().parse_digits(16) is some(bits) and (bits & thunderbird_deleted) != 0
-  }
-
-  name.equals_no_case_ascii("X-Evolution") and (evolution_bits(value) & evolution_deleted) != 0
 }

@@ -2,6 +2,7 @@
 import time
 import extra/mbox
 import ./boundaries { Above }
+import ./flags
 import ./header
 import ./matching { Matcher }
 import ./retention { Mail }
@@ -40,7 +41,7 @@ fn is_too_late(moment: Moment, fields: [[u8]]) -> Bool {
 
 pub fn summarize(message: mbox.Message, above: Above, edit matcher: Matcher) -> Summary {
   // No flag is missed, whatever else the header holds.
-  claim if header.has_flag(message.bytes) {
+  claim if flags.has_flag(message.bytes) {
     result.mail.is_protected or result.mail.received_at is none
   }
 
@@ -73,14 +74,14 @@ pub fn summarize(message: mbox.Message, above: Above, edit matcher: Matcher) -> 
 
   // Nothing else exempts a message from the schedule.
   claim if result.mail.is_protected {
-    header.may_have_flag(message.bytes)
+    flags.may_have_flag(message.bytes)
       or result.doubt is not none
       or any Matcher.try_rules(_, _, _) returned matches { matches.keep }
   }
 
   // A message that competes counts as deleted just when it's marked so.
   claim if result.mail.received_at is not none {
-    result.mail.is_deleted == header.has_deletion_mark(message.bytes)
+    result.mail.is_deleted == flags.has_deletion_mark(message.bytes)
   }
 
   // Whatever is reported as kept is protected.
@@ -129,8 +130,8 @@ pub fn summarize(message: mbox.Message, above: Above, edit matcher: Matcher) -> 
     none
   }
 
-  is_protected = fields.any(field => header.is_flag(field)) or matches.keep or doubt is not none
-  is_deleted = fields.any(field => header.marks_deleted(field))
+  is_protected = fields.any(field => flags.is_flag(field)) or matches.keep or doubt is not none
+  is_deleted = fields.any(field => flags.marks_deleted(field))
   mail = Mail {
     received_at,
     is_protected,
