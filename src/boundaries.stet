@@ -107,8 +107,7 @@ const usual_names: List<Text> = [
 
 // Whether a field is one that mail programs write. Prose has colons too, as in "PS: call me".
 fn is_usual_field(field: [u8]) -> Bool {
-  (written, some(_)) = field.cut(':') else return false
-  name = written.trim_end()
+  (name, _) = header.split_field(field) else return false
   name.first_items(2).equals_no_case_ascii("x-")
     or usual_names.any(usual => name.equals_no_case_ascii(usual))
 }
@@ -136,7 +135,7 @@ pub fn may_be_fragment(above: Above, fields: [[u8]]) -> Bool {
   match above {
     :start_of_file => false
     :empty_line => lacks_header(fields)
-    :body => header.first_value(fields, "From") is none
+    :body => header.values(fields, "From").first() is none
     :header => true
   }
 }

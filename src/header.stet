@@ -84,25 +84,34 @@ pub fn unfold(value: [u8]) -> List<u8> {
 
 pub fn decode(value: [u8]) -> Text { mime.decode_header_text(unfold(value)) }
 
-// Returns the value of the first field that has this name.
-pub fn first_value(fields: [[u8]], wanted: Str) -> [u8]? {
-  for field in fields {
-    (name, value) = split_field(field) else continue
-    if name.equals_no_case_ascii(wanted) { return value }
-  }
+// The values of the fields that have one name, from the top of the header down.
+pub type Values { fields: [[u8]], name: Str }
 
-  none
+pub Values is Iterator {
+  fn next(edit self) -> [u8]? {
+    for index, field in @fields {
+      (name, value) = split_field(field) else continue
+      if name.equals_no_case_ascii(@name) {
+        @fields = @fields[index + 1..]
+        return value
+      }
+    }
+
+    none
+  }
 }
 
-pub fn subject(fields: [[u8]]) -> Text { decode(first_value(fields, "Subject") else return "") }
+pub fn values(fields: [[u8]], name: Str) -> Values { Values { fields, name } }
+
+pub fn subject(fields: [[u8]]) -> Text { decode(values(fields, "Subject").first() else return "") }
 
 // Returns the date that ends the first Received field, or with no such field, the first Date
 // field's. One with no zone, or an unknown one, is taken to be in UTC.
 pub fn own_date(fields: [[u8]]) -> Moment? {
-  written = if first_value(fields, "Received") is some(received) {
+  written = if values(fields, "Received").first() is some(received) {
     try received.cut_last(';').1
   } else {
-    try first_value(fields, "Date")
+    try values(fields, "Date").first()
   }
 
   parsed = try zone.parse_email_date(unfold(written).utf8_lossy())
@@ -112,23 +121,14 @@ pub fn own_date(fields: [[u8]]) -> Moment? {
 
 // Returns the body's size by the last Content-Length field, which is the one that extra/mbox uses.
 pub fn content_length(fields: [[u8]]) -> Size? {
-  for field in reverse fields {
-    (name, value) = split_field(field) else continue
-    if name.equals_no_case_ascii("Content-Length") {
-      return Size.of(try value.trim().parse_digits(10))
-    }
-  }
-
-  none
+  written = try values(fields, "Content-Length").last()
+  Size.of(try written.trim().parse_digits(10))
 }
 
 // Returns the first address in the From field, as it's written.
 pub fn author(fields: [[u8]]) -> Text? {
-  for field in fields {
-    (name, value) = split_field(field) else continue
-    if name.equals_no_case_ascii("From") and address.first_in(unfold(value)) is some(first) {
-      return first
-    }
+  for value in values(fields, "From") {
+    if address.first_in(unfold(value)) is some(first) { return first }
   }
 
   none
