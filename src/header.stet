@@ -1,6 +1,5 @@
 // Finds the fields of a message's header. The libraries stop at a malformed line, and so would miss
 // a flag that a mail reader has added below it.
-import zone
 import extra/mime
 import ./address
 import ./lines { line_end, starts_empty_line, starts_with_empty_line }
@@ -104,20 +103,6 @@ pub Values is Iterator {
 pub fn values(fields: [[u8]], name: Str) -> Values { Values { fields, name } }
 
 pub fn subject(fields: [[u8]]) -> Text { decode(values(fields, "Subject").first() else return "") }
-
-// Returns the date that ends the first Received field, or with no such field, the first Date
-// field's. One with no zone, or an unknown one, is taken to be in UTC.
-pub fn own_date(fields: [[u8]]) -> Moment? {
-  written = if values(fields, "Received").first() is some(received) {
-    try received.cut_last(';').1
-  } else {
-    try values(fields, "Date").first()
-  }
-
-  parsed = try zone.parse_email_date(unfold(written).utf8_lossy())
-  local = parsed.local_time()
-  parsed.moment() else local.date.at(local.time)
-}
 
 // Returns the body's size by the last Content-Length field, which is the one that extra/mbox uses.
 pub fn content_length(fields: [[u8]]) -> Size? {

@@ -1,10 +1,10 @@
 // Reads what the program needs to know from one message.
-import time
 import extra/mbox
 import ./boundaries { Above }
 import ./flags
 import ./header
 import ./matching { Matcher }
+import ./receipt
 import ./retention { Mail }
 
 // Why the schedule can't judge a message. It's kept, and the user is told.
@@ -23,20 +23,6 @@ pub fn Summary.keep_with_fragment(edit self) {
   if @mail.is_protected { return }
   @mail.is_protected = true
   @doubt = :may_go_on
-}
-
-// Programs that have no date to write use the start of 1970, in any time zone, or an earlier one.
-// Git uses this one.
-const git_placeholder = Moment.from_seconds(1_000_684_800)  // 2001-09-17T00:00:00Z
-
-fn is_placeholder(moment: Moment) -> Bool {
-  time.date(moment).year <= 1970 or moment == git_placeholder
-}
-
-// Whether a From line's time is so long after the header's date that a converter may have put it
-// there.
-fn is_too_late(moment: Moment, fields: [[u8]]) -> Bool {
-  header.own_date(fields) is some(date) and moment - date > 720h
 }
 
 pub fn summarize(message: mbox.Message, above: Above, edit matcher: Matcher) -> Summary {
@@ -87,42 +73,24 @@ pub fn summarize(message: mbox.Message, above: Above, edit matcher: Matcher) -> 
   // Whatever is reported as kept is protected.
   claim if result.doubt is not none { result.mail.is_protected }
 
-  // A folder's own data takes no real message's place. Anything else with no time is reported.
-  claim if message.is_folder_data() { result.mail.received_at is none }
+  // Anything with no time is reported, apart from a folder's own data.
   claim if result.mail.received_at is none { result.doubt is not none or message.is_folder_data() }
 
-  // The time is the From line's, and nothing that's inside the message.
-  claim result.mail.received_at is none or result.mail.received_at == message.received_at
-
-  // It's never over 30 days after the header's own date.
-  claim if result.mail.received_at is some(moment)
-      and header.own_date(header.fields(message.bytes)) is some(date) {
-    moment.ms() - date.ms() <= 30 * 24 * 60 * 60 * 1000
-  }
+  // The time is the one that receipt.stet gives, so its claims hold of it.
+  spec own_fields = header.fields(message.bytes)
+  claim result.mail.received_at
+    == receipt.time_of(message, own_fields, boundaries.may_be_fragment(above, own_fields))
 
   fields = header.fields(message.bytes)
   sender = header.author(fields) else message.sender
   subject = header.subject(fields)
   matches = matcher.try_rules(message.sender, fields)
 
-  // With no time, this is kept, and takes no real message's place.
-  if boundaries.may_be_fragment(above, fields) {
-    mail = Mail { received_at: none, is_protected: true }
-    return Summary { mail, doubt: :may_be_fragment, sender, subject }
-  }
-
-  // Nor does a folder's own data, which isn't mail. It comes first, unless folders were joined.
-  is_mail = not message.is_folder_data()
-  received_at = if is_mail
-      and message.received_at is some(moment)
-      and not is_placeholder(moment)
-      and not is_too_late(moment, fields) {
-    moment
-  } else {
-    none
-  }
-
-  doubt: Doubt? = if is_mail and received_at is none {
+  is_fragment = boundaries.may_be_fragment(above, fields)
+  received_at = receipt.time_of(message, fields, is_fragment)
+  doubt: Doubt? = if is_fragment {
+    :may_be_fragment
+  } else if received_at is none and not message.is_folder_data() {
     :undated
   } else if boundaries.may_hide_another(message.bytes) {
     :may_hide_another
