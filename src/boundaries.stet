@@ -132,6 +132,13 @@ pub fn ends_in_header(bytes: [u8]) -> Bool {
 // Whether the reader may have cut a message off the one before it, at an unquoted From line inside
 // that one. `fields` are those below the From line.
 pub fn may_be_fragment(above: Above, fields: [[u8]]) -> Bool {
+  // A From line that's inside a header, or that has text above it and no From field below, is never
+  // taken for the start of a message.
+  claim if above == :header
+      or (above == :body and not fields.any(field => header.is_named(field, "From"))) {
+    result
+  }
+
   match above {
     :start_of_file => false
     :empty_line => lacks_header(fields)

@@ -61,10 +61,7 @@ pub fn read_entries(file: io.File, edit matcher: Matcher) -> List<Entry> {
     invariant leaves_no_gap(entries) and start == (entries.last()?.end else 0)
 
     summary = message.summarize(next.message, next.above, edit matcher)
-    if summary.doubt == :may_be_fragment and edit entries.last() is some(previous) {
-      previous.summary.keep_with_fragment()
-    }
-
+    if edit entries.last() is some(previous) { previous.summary.allow_for(summary) }
     entries.push(Entry { start, end: next.end, summary })
     start = next.end
   }
