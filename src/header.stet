@@ -1,7 +1,6 @@
 // Finds the fields of a message's header. The libraries stop at a malformed line, and so would miss
 // a flag that a mail reader has added below it.
 import extra/mime
-import ./address
 import ./lines { line_end, starts_empty_line, starts_with_empty_line }
 
 // A field ends with the message, or at a line break that no indent follows.
@@ -102,19 +101,8 @@ pub Values is Iterator {
 
 pub fn values(fields: [[u8]], name: Str) -> Values { Values { fields, name } }
 
-pub fn subject(fields: [[u8]]) -> Text { decode(values(fields, "Subject").first() else return "") }
-
 // Returns the body's size by the last Content-Length field, which is the one that extra/mbox uses.
 pub fn content_length(fields: [[u8]]) -> Size? {
   written = try values(fields, "Content-Length").last()
   Size.of(try written.trim().parse_digits(10))
-}
-
-// Returns the first address in the From field, as it's written.
-pub fn author(fields: [[u8]]) -> Text? {
-  for value in values(fields, "From") {
-    if address.first_in(unfold(value)) is some(first) { return first }
-  }
-
-  none
 }

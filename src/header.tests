@@ -6,8 +6,7 @@ test "a field has the lines that continue it, and the header ends at an empty li
   expect fields(each("", "\nA: 1\n", "\r\nA: 1\n")).is_empty()
 }
 
-test "the subject is the first one, unfolded and decoded" {
-  expect subject(fields("subject: One\r\n two\r\nSubject: Three\r\n\r\n")) == "One two"
-  expect subject(fields("Subject: =?utf-8?q?Ca?=\n =?utf-8?q?f=C3=A9?=\n\n")) == "Café"
-  expect subject(fields("To: ann\n\nSubject: In the body\n")) == ""
+test "a name's values come in the header's order, whatever the case of its letters" {
+  found = values(fields("To: a\nTo\nX-To: b\nto :c\n d\n\nTo: e\n"), "TO")
+  expect found.map(value => value.utf8_lossy()) == [" a", "c\n d"]
 }

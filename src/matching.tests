@@ -1,3 +1,5 @@
+import ./message { author_in }
+
 fn rule(action: Action, test: Test, value: Str) -> Rule {
   Rule { line_number: 1, action, pattern: Pattern(test, value) }
 }
@@ -184,7 +186,7 @@ test "a rule for a sender as it's listed matches that address, and no other" {
   (ruled, sent) = (each(LocalPart.all), each(LocalPart.all))
   domain = each("bank.example", "mail.bank.example")
   (test, name) = each((Test.from, "From"), (Test.to, "To"))
-  listed = header.author(["From: <{ruled.written}@bank.example>"]) else panic("it isn't listed")
+  listed = author_in(["From: <{ruled.written}@bank.example>"]) else panic("it isn't listed")
 
   var matcher = Matcher(Action.all.map(action => rule(action, test, listed)))
   message = "{name}: Ann <{sent.written}@{domain}>\n\n"

@@ -1,5 +1,6 @@
 // Reads what the program needs to know from one message.
 import extra/mbox
+import ./address
 import ./boundaries { Above }
 import ./doubts { Doubt }
 import ./flags
@@ -16,6 +17,19 @@ pub fn Summary.allow_for(edit self, next: Summary) {
   doubt = doubts.cast_by_next(next.doubt, @mail.is_protected) else return
   @mail.is_protected = true
   @doubt = doubt
+}
+
+// Returns the first address in the From field, as it's written.
+pub fn author_in(fields: [[u8]]) -> Text? {
+  for value in header.values(fields, "From") {
+    if address.first_in(header.unfold(value)) is some(first) { return first }
+  }
+
+  none
+}
+
+fn subject_in(fields: [[u8]]) -> Text {
+  header.decode(header.values(fields, "Subject").first() else return "")
 }
 
 // Returns what the schedule needs to know about the message that has these fields.
@@ -71,7 +85,7 @@ pub fn summarize(message: mbox.Message, above: Above, edit matcher: Matcher) -> 
   Summary {
     mail: mail_for(fields, received_at, doubt, matches),
     doubt,
-    sender: header.author(fields) else message.sender,
-    subject: header.subject(fields),
+    sender: author_in(fields) else message.sender,
+    subject: subject_in(fields),
   }
 }

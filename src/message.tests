@@ -23,6 +23,12 @@ test "with no From field, the sender and the time are the From line's, and the s
   }
 }
 
+test "the subject is the first one, unfolded and decoded" {
+  expect subject_in(header.fields("subject: One\r\n two\r\nSubject: Three\r\n\r\n")) == "One two"
+  expect subject_in(header.fields("Subject: =?utf-8?q?Ca?=\n =?utf-8?q?f=C3=A9?=\n\n")) == "Café"
+  expect subject_in(header.fields("To: ann\n\nSubject: In the body\n")) == ""
+}
+
 test "a From line's time zone is taken into account" {
   expect summary_of("From 1@xxx Mon Jan 04 01:00:00 +0200 2027\nTo: ann\n\n").mail.received_at
     == at("2027-01-03 23:00:00")
