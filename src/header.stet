@@ -100,9 +100,3 @@ pub Values is Iterator {
 }
 
 pub fn values(fields: [[u8]], name: Str) -> Values { Values { fields, name } }
-
-// Returns the body's size by the last Content-Length field, which is the one that extra/mbox uses.
-pub fn content_length(fields: [[u8]]) -> Size? {
-  written = try values(fields, "Content-Length").last()
-  Size.of(try written.trim().parse_digits(10))
-}

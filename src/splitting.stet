@@ -3,6 +3,7 @@
 import system
 import extra/mbox
 import ./boundaries { Above }
+import ./content_length
 import ./header
 import ./source { Source }
 
@@ -59,47 +60,29 @@ fn read_plain_date(line: [u8], edit message: mbox.Message) {
   }
 }
 
-// Whether `at` is in the file, and past any empty lines, either the file ends or a From line
-// begins. That line may be torn anywhere, and have a line ending or the next delivery after the
-// tear.
-fn can_end_message(source: Source, at: Size) -> Bool {
-  if source.bytes_at(at - 1, 1).is_empty() { return false }
+// A message's place by its Content-Length, from the start of its header to the end of its body.
+data Extent { start: Size, end: Size }
 
-  ahead = source.bytes_at(source.find_where(at, byte => byte is not '\r' | '\n'), "FromFrom ".size)
-  ["", "F", "Fr", "Fro", "From"].any(torn => {
-    rest = ahead.strip_prefix(torn) else return false
-    rest is [] | ['\r' | '\n', ..] or rest.starts_with("From ")
-  })
-}
-
-// If the message at `start` was cut at a From line that's inside its Content-Length, reads the rest
-// of it. The library only trusts a length that has a whole From line right after it.
-fn Splitter.read_to_length(
-  edit self,
-  start: Size,
-  edit message: mbox.Message,
-  edit source: Source,
-) {
-  fields = header.fields(message.bytes)
+// Returns the extent that the message whose From line is at `start` claims. If a From line has cut
+// its header short, the length is carried over to the next part, which has the rest of that header.
+fn Splitter.claimed_extent(edit self, start: Size, bytes: [u8], source: Source) -> Extent? {
+  fields = header.fields(bytes)
   carried = @pending_length.take()
-  length = (header.content_length(fields) else carried) else return
+  length = try (content_length.given_in(fields) else carried)
 
   header_start = from_line_at(source, start).1 + 1
-  header_end = header_start + fields.sum(field => field.size + 1)
-  body_start = match source.bytes_at(header_end, 2) {
-    ['\n', ..] => header_end + 1
-    ['\r', '\n'] => header_end + 2
-    else => {
-      @pending_length = length
-      return
-    }
+  body_start = content_length.body_start(source, header_start, fields) else {
+    @pending_length = length
+    return none
   }
 
-  body_end = Size.of(body_start + length) else return
-  if body_end <= @reader.offset() or not can_end_message(source, body_end) { return }
+  Extent { start: header_start, end: try Size.of(body_start + length) }
+}
 
-  while @reader.offset() < body_end and @reader.next(() => source.next_chunk()) is not none {}
-  message.bytes = source.bytes_at(header_start, @reader.offset() - header_start)
+// Reads on to the first From line that's past `extent`, and returns all the bytes from its start.
+fn Splitter.read_through(edit self, extent: Extent, edit source: Source) -> List<u8> {
+  while @reader.offset() < extent.end and @reader.next(() => source.next_chunk()) is not none {}
+  source.bytes_at(extent.start, @reader.offset() - extent.start)
 }
 
 // Reads the file's first message after the library has refused its From line, as it does "From
@@ -136,7 +119,14 @@ pub fn Splitter.next(edit self, edit source: Source) -> Part? {
 
   var message = try next
   if message.received_at is none { read_plain_date(from_line_at(source, start).0, edit message) }
-  @read_to_length(start, edit message, edit source)
+
+  // The library only trusts a Content-Length that has a whole From line right after it. Otherwise
+  // it cuts the message at any From line that's inside.
+  if @claimed_extent(start, message.bytes, source) is some(extent)
+      and extent.end > @reader.offset()
+      and content_length.can_end_message(source, extent.end) {
+    message.bytes = @read_through(extent, edit source)
+  }
 
   end = @reader.offset()
   below: Above = if follows_empty_line(source, end) {
