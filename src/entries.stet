@@ -2,7 +2,6 @@
 import io
 import ./matching { Matcher }
 import ./message { Summary }
-import ./source { Source }
 import ./splitting { Splitter }
 
 // A message, and its place in the file. That runs from its From line up to the next one.
@@ -56,8 +55,8 @@ pub fn read_entries(file: io.File, edit matcher: Matcher) -> List<Entry> {
     }
   }
 
-  var splitter = Splitter(), source = Source(file), start: Size = 0, entries = List<Entry>()
-  while splitter.next(edit source) is some(next) {
+  var splitter = Splitter(file), start: Size = 0, entries = List<Entry>()
+  while splitter.next() is some(next) {
     invariant leaves_no_gap(entries) and start == (entries.last()?.end else 0)
 
     summary = message.summarize(next.message, next.above, edit matcher)
