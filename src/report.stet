@@ -23,26 +23,26 @@ fn line_for(index: Size, entry: Entry, reason: Str) -> Text {
   "{index + 1}\t{reason}\t{received_at}\t{sender}\t{subject}"
 }
 
-// Whether `lines` has one for each dropped message, in order and with its rule, and no other.
+// Whether `lines` has one for each dropped message, in order and with its reason, and no other.
 pub spec fn lists_dropped(lines: [Text], verdicts: [Verdict]) -> Bool {
   lines.size == count_dropped(verdicts) and every index, verdict in verdicts {
-    if verdict is :drop(rule) {
+    if verdict is :drop(reason) {
       lines.get(count_dropped(verdicts[..index])) is some(line)
-        and is_about(line, index, rule.text())
+        and is_about(line, index, reason.text())
     }
   }
 }
 
 spec fn count_dropped(verdicts: [Verdict]) -> Int { verdicts.count(verdict => verdict is :drop(_)) }
 
-// Returns a line for each message that's dropped, with the rule that drops it.
+// Returns a line for each message that's dropped, with the reason.
 pub fn dropped(entries: [Entry], verdicts: [Verdict]) -> List<Text> {
   require entries.size == verdicts.size
   claim lists_dropped(result, verdicts)
 
   var lines = List<Text>()
   for index, verdict in verdicts {
-    if verdict is :drop(rule) { lines.push(line_for(index, entries[index], rule.text())) }
+    if verdict is :drop(reason) { lines.push(line_for(index, entries[index], reason.text())) }
   }
 
   lines

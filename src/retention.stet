@@ -11,10 +11,10 @@ pub data Mail {
   drop_line: Size? = none,   // The line of the first `drop` rule that it matches.
 }
 
-// The rules that can drop a message.
-pub type Rule = daily | weekly | monthly | expired | line(Size)
+// Why a message is dropped: by a tier, for its age, or by the `drop` rule on this line.
+pub type Reason = daily | weekly | monthly | expired | line(Size)
 
-pub fn Rule.text(self) -> Text {
+pub fn Reason.text(self) -> Text {
   match self {
     :daily => "one per day"
     :weekly => "one per week"
@@ -24,7 +24,7 @@ pub fn Rule.text(self) -> Text {
   }
 }
 
-pub type Verdict = keep | drop(Rule)
+pub type Verdict = keep | drop(Reason)
 
 // The positions of the messages that are kept, in the file's order.
 pub spec fn kept_indexes(verdicts: [Verdict]) -> [Int] {
@@ -172,7 +172,7 @@ fn verdict_for(mail: Mail, wins: Wins, schedule: Schedule) -> Verdict {
   }
 }
 
-// Whether `verdict` is what the rules say of the message at `index`.
+// Whether `verdict` is the right one for the message at `index`.
 pub spec fn is_right(verdict: Verdict, mails: [Mail], index: Int, schedule: Schedule) -> Bool {
   mail = mails.get(index) else return false
   moment = mail.received_at else return verdict is :keep

@@ -63,15 +63,18 @@ test "a day keeps its earliest, its earliest undeleted and its earliest that isn
 }
 
 test "a message that matches a drop rule goes by its line, and its period chooses another" {
-  (day, rule) =
-    each(("2027-01-03", Rule.daily), ("2026-12-15", Rule.weekly), ("2026-11-15", Rule.monthly))
+  (day, reason) = each(
+    ("2027-01-03", Reason.daily),
+    ("2026-12-15", Reason.weekly),
+    ("2026-11-15", Reason.monthly),
+  )
   junk = Mail { received_at: at("{day} 01:00:00"), is_bulk: each(false, true), drop_line: 3 }
   letter = Mail { received_at: at("{day} {each("01", "09")}:00:00") }
   schedule = Schedule(usual, at(tonight))
 
   expect judge([junk], schedule) == [:drop(:line(3))]
   expect judge([junk, letter, letter, junk], schedule)
-    == [:drop(:line(3)), :keep, :drop(rule), :drop(:line(3))]
+    == [:drop(:line(3)), :keep, :drop(reason), :drop(:line(3))]
 }
 
 test "a drop rule spares protected, recent and undated mail, which still takes no other's place" {
@@ -136,9 +139,9 @@ test "pruning every night keeps what pruning once on the last night would" (
 }
 
 // Names the day, the week or the month of a moment, by the library's calendar.
-fn label(moment: Moment, rule: Rule) -> Text {
+fn label(moment: Moment, reason: Reason) -> Text {
   date = time.date(moment)
-  match rule {
+  match reason {
     :daily | :expired | :line(_) => "{date}"
     :weekly => "{date.iso_week()}"
     :monthly => "{date.year_month()}"
@@ -146,39 +149,39 @@ fn label(moment: Moment, rule: Rule) -> Text {
 }
 
 // Walks back a day at a time, using up the days, then the weeks, and then the months. Returns the
-// rule for each day that it passes, which is none for a recent one.
-fn model_calendar(policy: Policy, now: Moment) -> Map<Text, Rule?> {
-  var rules = Map<Text, Rule?>(), day = now + 24h * 3
+// reason for each day that it passes, which is none for a recent one.
+fn model_calendar(policy: Policy, now: Moment) -> Map<Text, Reason?> {
+  var reasons = Map<Text, Reason?>(), day = now + 24h * 3
   while day >= now - 24h * Int(policy.recent_days) {
-    rules[label(day, :daily)] = none
+    reasons[label(day, :daily)] = none
     day -= 24h
   }
 
-  for (rule, count) in [
-    (Rule.daily, policy.days),
-    (Rule.weekly, policy.weeks),
-    (Rule.monthly, policy.months),
+  for (reason, count) in [
+    (Reason.daily, policy.days),
+    (Reason.weekly, policy.weeks),
+    (Reason.monthly, policy.months),
   ] {
     for _ in 0..count {
-      period = label(day, rule)
-      while label(day, rule) == period {
-        rules[label(day, :daily)] = rule
+      period = label(day, reason)
+      while label(day, reason) == period {
+        reasons[label(day, :daily)] = reason
         day -= 24h
       }
     }
   }
 
-  rules
+  reasons
 }
 
 // Lines up the period's messages, and picks the three that it keeps.
-fn model_wins(mails: [Mail], index: Int, moment: Moment, rule: Rule) -> Bool {
-  period = label(moment, rule)
+fn model_wins(mails: [Mail], index: Int, moment: Moment, reason: Reason) -> Bool {
+  period = label(moment, reason)
   var queue = List<(Moment, Int)>()
   for other, mail in mails {
     if mail.drop_line is not none { continue }
     rival = mail.received_at else continue
-    if label(rival, rule) == period { queue.push((rival, other)) }
+    if label(rival, reason) == period { queue.push((rival, other)) }
   }
 
   order = queue.sorted().map(entry => entry.1)
@@ -187,15 +190,15 @@ fn model_wins(mails: [Mail], index: Int, moment: Moment, rule: Rule) -> Bool {
     or order.first_where(other => not (mails[other].is_bulk or mails[other].is_deleted)) == index
 }
 
-fn model_verdict(mails: [Mail], index: Int, calendar: Map<Text, Rule?>, months: u32) -> Verdict {
+fn model_verdict(mails: [Mail], index: Int, calendar: Map<Text, Reason?>, months: u32) -> Verdict {
   if mails[index].is_protected { return :keep }
   moment = mails[index].received_at else return :keep
-  tier = calendar.get(label(moment, :daily)) else some(Rule.expired)
-  rule = tier else return :keep
+  tier = calendar.get(label(moment, :daily)) else some(Reason.expired)
+  reason = tier else return :keep
   if mails[index].drop_line is some(number) { return :drop(:line(number)) }
-  if rule == :expired { return :drop(rule) }
-  if model_wins(mails, index, moment, rule) { return :keep }
-  if months > 0 and model_wins(mails, index, moment, :monthly) { :keep } else { :drop(rule) }
+  if reason == :expired { return :drop(reason) }
+  if model_wins(mails, index, moment, reason) { return :keep }
+  if months > 0 and model_wins(mails, index, moment, :monthly) { :keep } else { :drop(reason) }
 }
 
 fn expect_model_agrees(mails: [Mail], policy: Policy, now: Moment) {
