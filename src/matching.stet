@@ -107,7 +107,7 @@ fn Matcher.add_addresses(self, test: Test, value: [u8], edit found: List<Pattern
     var rest = address.domain_of(whole)
     while rest is some(domain) {
       // No rule names a longer one, and a sender could write a domain of a million parts.
-      if domain.size < @longest_value { found.push(Pattern(test, "@{domain}")) }
+      if domain.size <= @longest_value { found.push(Pattern.of_domain(test, domain)) }
       rest = domain.cut('.').1
     }
   }

@@ -5,7 +5,8 @@ import ./address
 pub type Action = keep | bulk | drop
 pub type Test = from | to | subject | label | has
 
-// A test, and a value that's spelled so that two which mean the same are equal.
+// A test, and a value that's spelled so that two which mean the same are equal. A domain's value
+// has no `@`.
 pub data Pattern { test: Test, value: Text, is_domain: Bool = false }
 
 // Returns the pattern that a rule's value stands for.
@@ -13,8 +14,17 @@ pub fn Pattern.new(test: Test, written: Str) -> Pattern {
   claim if result.is_domain { written.starts_with("@") }
 
   if test is not :from | :to { return Pattern { test, value: written.lower_ascii() } }
-  if written.find_last('@') != 0 { return Pattern.of_address(test, written) }
-  Pattern { test, value: written.lower_ascii(), is_domain: true }
+
+  // With a second `@`, the first is part of a mailbox's name, so that's one address.
+  if written.strip_prefix("@") is some(domain) and not domain.has('@') {
+    Pattern.of_domain(test, domain)
+  } else {
+    Pattern.of_address(test, written)
+  }
+}
+
+pub fn Pattern.of_domain(test: Test, domain: Str) -> Pattern {
+  Pattern { test, value: domain.lower_ascii(), is_domain: true }
 }
 
 pub fn Pattern.of_address(test: Test, whole: Str) -> Pattern {

@@ -1,5 +1,6 @@
-fn rule(line_number: Size, action: Action, test: Test, value: Str) -> Rule {
-  is_domain = test is :from | :to and value.starts_with("@")
+fn rule(line_number: Size, action: Action, test: Test, written: Str) -> Rule {
+  is_domain = test is :from | :to and written.starts_with("@")
+  value = if is_domain { written[1..] } else { written }
   Rule { line_number, action, pattern: Pattern { test, value, is_domain } }
 }
 
@@ -61,6 +62,10 @@ test "a from or to rule needs just one address, with a domain" {
     "a@b>",
   )
   expect refusal("keep {test} {value}") == (1, :not_an_address)
+}
+
+test "a value that begins with @ is one address, and no domain, if it has a second @" {
+  expect Pattern(:from, "@Ann@bank.example") == Pattern { test: :from, value: "@ann@bank.example" }
 }
 
 test "a line that isn't UTF-8 is bad, even a comment, unless an earlier one is" {
