@@ -7,42 +7,31 @@ import ./rules { Action, Pattern, Rule, Test }
 // The kinds of rule that a message matches, with the line of the first `drop` rule among them.
 pub data Matches { keep: Bool = false, bulk: Bool = false, drop_line: Size? = none }
 
+// Adds the rules that `other` stands for.
+fn Matches.add(edit self, other: Matches) {
+  @keep = @keep or other.keep
+  @bulk = @bulk or other.bulk
+  if other.drop_line is some(line) { @drop_line = min(line, @drop_line else line) }
+}
+
+// Returns the matches of a message that meets just this rule.
+fn Matches.of(rule: Rule) -> Matches {
+  match rule.action {
+    :keep => Matches { keep: true }
+    :bulk => Matches { bulk: true }
+    :drop => Matches { drop_line: rule.line_number }
+  }
+}
+
 pub type Matcher {
   pub readonly rules: List<Rule>,
-  to_keep: Set<Pattern>,
-  to_bulk: Set<Pattern>,
-  drop_lines: Map<Pattern, Size>,
+  by_pattern: Map<Pattern, Matches>,
   tests: Set<Test>,  // The header is only searched for what these need.
   subject_parts: Set<Text>,
   longest_value: Size,
   matched: Set<Pattern> = Set(),  // The rules' patterns that some message has met.
 }
-  claim lists_patterns(@to_keep, :keep, @rules) and lists_patterns(@to_bulk, :bulk, @rules)
-  claim lists_drop_lines(@drop_lines, @rules)
-
-// Whether `patterns` has those of the rules of this kind, and no others.
-spec fn lists_patterns(patterns: Set<Pattern>, action: Action, rules: [Rule]) -> Bool {
-  (every rule in rules {
-    if rule.action == action { patterns.has(rule.pattern) }
-  })
-    and every pattern in patterns {
-      any rule in rules { rule.action == action and rule.pattern == pattern }
-    }
-}
-
-// Whether `lines` has each `drop` rule's pattern, with the first such line, and no other pattern.
-spec fn lists_drop_lines(lines: Map<Pattern, Size>, rules: [Rule]) -> Bool {
-  (every rule in rules {
-    if rule.action == :drop {
-      lines.get(rule.pattern) is some(line) and line <= rule.line_number
-    }
-  })
-    and every pattern, line in lines {
-      any rule in rules {
-        rule.action == :drop and rule.pattern == pattern and rule.line_number == line
-      }
-    }
-}
+  claim is_index_of(@by_pattern, @rules)
 
 // Whether a rule of this kind has one of the patterns that were found in a message.
 pub spec fn applies(action: Action, rules: [Rule], found: [Pattern]) -> Bool {
@@ -60,28 +49,28 @@ spec fn is_first_drop_line(line: Size?, rules: [Rule], found: [Pattern]) -> Bool
     }
 }
 
-fn patterns_for(action: Action, rules: [Rule]) -> Set<Pattern> {
-  claim lists_patterns(result, action, rules)
-
-  var patterns = Set<Pattern>()
-  for rule in rules {
-    if rule.action == action { patterns.add(rule.pattern) }
-  }
-
-  patterns
+// Whether `matches` has what the rules say of a message that meets these patterns.
+spec fn follows_rules(matches: Matches, rules: [Rule], found: [Pattern]) -> Bool {
+  matches.keep == applies(:keep, rules, found)
+    and matches.bulk == applies(:bulk, rules, found)
+    and is_first_drop_line(matches.drop_line, rules, found)
 }
 
-fn drop_lines_of(rules: [Rule]) -> Map<Pattern, Size> {
-  claim lists_drop_lines(result, rules)
+// Whether `index` has each rule's pattern, with what all the rules say of that pattern.
+spec fn is_index_of(index: Map<Pattern, Matches>, rules: [Rule]) -> Bool {
+  (every rule in rules { index.has(rule.pattern) })
+    and every pattern, matches in index { follows_rules(matches, rules, [pattern]) }
+}
 
-  var lines = Map<Pattern, Size>()
+fn index_of(rules: [Rule]) -> Map<Pattern, Matches> {
+  claim is_index_of(result, rules)
+
+  var index = Map<Pattern, Matches>()
   for rule in rules {
-    if rule.action != :drop { continue }
-    if lines.get(rule.pattern) is some(first) and first <= rule.line_number { continue }
-    lines[rule.pattern] = rule.line_number
+    index.get_or_insert(rule.pattern, Matches {}).add(Matches.of(rule))
   }
 
-  lines
+  index
 }
 
 pub fn Matcher.new(rules: [Rule]) -> Matcher {
@@ -90,9 +79,7 @@ pub fn Matcher.new(rules: [Rule]) -> Matcher {
   subject_rules = rules.filter(rule => rule.pattern.test == :subject)
   Matcher {
     rules,
-    to_keep: patterns_for(:keep, rules),
-    to_bulk: patterns_for(:bulk, rules),
-    drop_lines: drop_lines_of(rules),
+    by_pattern: index_of(rules),
     tests: Set.of(rules.map(rule => rule.pattern.test)),
     subject_parts: Set.of(subject_rules.map(rule => copy rule.pattern.value)),
     longest_value: rules.map(rule => rule.pattern.value.size).max() else 0,
@@ -154,9 +141,7 @@ pub fn Matcher.try_rules(edit self, sender: Str, fields: [[u8]]) -> Matches {
   claim last Matcher.find_patterns(_, given_sender, given_fields) returned found
     and given_sender == sender
     and given_fields == fields
-    and result.keep == applies(:keep, @rules, found)
-    and result.bulk == applies(:bulk, @rules, found)
-    and is_first_drop_line(result.drop_line, @rules, found)
+    and follows_rules(result, @rules, found)
     and every rule in @rules {
       @matched.has(rule.pattern) == ((old @matched).has(rule.pattern) or found.has(rule.pattern))
     }
@@ -167,12 +152,9 @@ pub fn Matcher.try_rules(edit self, sender: Str, fields: [[u8]]) -> Matches {
 
   var matches = Matches {}
   for pattern in @find_patterns(sender, fields) {
-    (keep, bulk) = (@to_keep.has(pattern), @to_bulk.has(pattern))
-    drop_line = @drop_lines.get(pattern)
-    if keep { matches.keep = true }
-    if bulk { matches.bulk = true }
-    if drop_line is some(line) { matches.drop_line = min(line, matches.drop_line else line) }
-    if keep or bulk or drop_line is not none { @matched.add(pattern) }
+    of_pattern = @by_pattern.get(pattern) else continue
+    matches.add(of_pattern)
+    @matched.add(pattern)
   }
 
   matches
