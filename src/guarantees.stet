@@ -25,49 +25,77 @@ spec fn keeps_one_per(tier: Tier, period: Period) -> Bool {
   (tier, period) is (:daily, :day) | (:weekly, :week) | (:monthly, :month)
 }
 
-// If mail arrived at a moment in a tier, then the earliest message of that day, week or month is
-// kept, even if the tier has only part of the week or month.
+// The three kinds of message of which a period keeps the earliest. This doesn't use
+// `Rivals.include`, so that a slip there can't change the promise too.
+spec fn is_of_kind(mail: Mail, kind: Rivals) -> Bool {
+  match kind {
+    // No period loses its earliest message.
+    :every_message => true
+    // Compacting the folder empties no period.
+    :undeleted => not mail.is_deleted
+    // Bulk mail crowds out no period's own.
+    :personal => not mail.is_deleted and not mail.is_bulk
+  }
+}
+
+// Whether the message at `index` is the earliest of its kind in the day, week or month of `moment`.
+spec fn is_first_of_kind(
+  mails: [Mail],
+  index: Int,
+  kind: Rivals,
+  period: Period,
+  moment: Moment,
+) -> Bool {
+  competes_in(mails, index, period, moment)
+    and is_of_kind(mails[index], kind)
+    and every other in 0..mails.size {
+      if competes_in(mails, other, period, moment) and is_of_kind(mails[other], kind) {
+        is_no_later(mails, index, other)
+      }
+    }
+}
+
+// If a moment is in a tier, then that day, week or month keeps its earliest message of each kind.
+// That's so even if the tier has only part of the week or month, and the message came outside it.
 pub proof fn no_period_loses_its_earliest(
   mails: [Mail],
   policy: Policy,
   now: Moment,
   moment: Moment,
   period: Period,
+  kind: Rivals,
   earliest: Int,
 ) {
   require is_in_range(now), is_in_range(moment), has_dates_in_range(mails)
   require keeps_one_per(calendar.tier(policy, date_of(now), date_of(moment)), period)
-  require competes_in(mails, earliest, period, moment)
-  require mails[earliest].received_at is some(first) and first <= moment
-  require every other in 0..mails.size {
-    if competes_in(mails, other, period, moment) { is_no_later(mails, earliest, other) }
-  }
+  require is_first_of_kind(mails, earliest, kind, period, moment)
 
   claim judge(mails, Schedule.new(policy, now))[earliest] == :keep
 
   first = mails[earliest].received_at else return
   calendar.tiers_follow_the_calendar(policy, now, moment)
-  calendar.period_starts_in_tier(policy, now, period, first, moment)
-  earliest_by_the_calendar(mails, earliest, :every_message, period, moment)
+  if first <= moment {
+    calendar.period_starts_in_tier(policy, now, period, first, moment)
+  }
+
+  earliest_by_the_calendar(mails, earliest, kind, period, moment)
+
+  // If it came after `moment`, it may still be in a newer tier.
+  retention.wins_its_day(mails, earliest, period)
 }
 
 // What's earliest by the calendar is earliest by the schedule's own numbers.
 proof fn earliest_by_the_calendar(
   mails: [Mail],
   earliest: Int,
-  rivals: Rivals,
+  kind: Rivals,
   period: Period,
   moment: Moment,
 ) {
   require is_in_range(moment), has_dates_in_range(mails)
-  require competes_in(mails, earliest, period, moment), rivals.include(mails[earliest])
-  require every other in 0..mails.size {
-    if competes_in(mails, other, period, moment) and rivals.include(mails[other]) {
-      is_no_later(mails, earliest, other)
-    }
-  }
+  require is_first_of_kind(mails, earliest, kind, period, moment)
 
-  claim is_earliest(mails, earliest, rivals, period)
+  claim is_earliest(mails, earliest, kind, period)
 
   first = mails[earliest].received_at else return
   calendar.numbers_follow_the_calendar(period, first, moment)
@@ -82,72 +110,6 @@ proof fn earliest_by_the_calendar(
       calendar.numbers_follow_the_calendar(period, rival, moment)
     }
   }
-}
-
-// If a moment is in a tier, then that day, week or month keeps its earliest message that isn't
-// marked deleted, even one that came after the tier's part of the week or month.
-pub proof fn compacting_empties_no_period(
-  mails: [Mail],
-  policy: Policy,
-  now: Moment,
-  moment: Moment,
-  period: Period,
-  earliest: Int,
-) {
-  require is_in_range(now), is_in_range(moment), has_dates_in_range(mails)
-  require keeps_one_per(calendar.tier(policy, date_of(now), date_of(moment)), period)
-  require competes_in(mails, earliest, period, moment), not mails[earliest].is_deleted
-  require every other in 0..mails.size {
-    if competes_in(mails, other, period, moment) and not mails[other].is_deleted {
-      is_no_later(mails, earliest, other)
-    }
-  }
-
-  claim judge(mails, Schedule.new(policy, now))[earliest] == :keep
-
-  first = mails[earliest].received_at else return
-  calendar.tiers_follow_the_calendar(policy, now, moment)
-  if first <= moment {
-    calendar.period_starts_in_tier(policy, now, period, first, moment)
-  }
-
-  earliest_by_the_calendar(mails, earliest, :undeleted, period, moment)
-
-  // If it came after `moment`, it may still be in a newer tier.
-  retention.wins_its_day(mails, earliest, period)
-}
-
-// It also keeps its earliest message that's neither bulk nor marked deleted.
-pub proof fn bulk_mail_crowds_out_no_period(
-  mails: [Mail],
-  policy: Policy,
-  now: Moment,
-  moment: Moment,
-  period: Period,
-  earliest: Int,
-) {
-  require is_in_range(now), is_in_range(moment), has_dates_in_range(mails)
-  require keeps_one_per(calendar.tier(policy, date_of(now), date_of(moment)), period)
-  require competes_in(mails, earliest, period, moment)
-  require not mails[earliest].is_deleted, not mails[earliest].is_bulk
-  require every other in 0..mails.size {
-    if competes_in(mails, other, period, moment)
-        and not mails[other].is_deleted
-        and not mails[other].is_bulk {
-      is_no_later(mails, earliest, other)
-    }
-  }
-
-  claim judge(mails, Schedule.new(policy, now))[earliest] == :keep
-
-  first = mails[earliest].received_at else return
-  calendar.tiers_follow_the_calendar(policy, now, moment)
-  if first <= moment {
-    calendar.period_starts_in_tier(policy, now, period, first, moment)
-  }
-
-  earliest_by_the_calendar(mails, earliest, :personal, period, moment)
-  retention.wins_its_day(mails, earliest, period)
 }
 
 // Whether `after` is the same mail as `before`, with at least the same messages protected.
