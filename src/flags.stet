@@ -89,7 +89,7 @@ table Mark | letter: u8 | thunderbird_bit: Int | evolution_bit: Int {
 }
 
 // Whether the field with this name and value sets the mark.
-fn Mark.is_set_by(self, name: [u8], value: [u8]) -> Bool {
+inline fn Mark.is_set_by(self, name: [u8], value: [u8]) -> Bool {
   if name.equals_no_case_ascii("X-Status") { return value.has(@letter) }
   if name.equals_no_case_ascii("X-Mozilla-Status") {
     return value.trim().parse_digits(16) is some(bits) and (bits & @thunderbird_bit) != 0

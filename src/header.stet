@@ -82,21 +82,33 @@ pub fn unfold(value: [u8]) -> List<u8> {
 
 pub fn decode(value: [u8]) -> Text { mime.decode_header_text(unfold(value)) }
 
+// Returns a field's value, if it has this name.
+inline fn value_if_named(field: [u8], wanted: Str) -> [u8]? {
+  // No letter can follow the name, which rules out most fields without a search for the colon.
+  if field.get(wanted.size) is some(after) and after.is_letter() { return none }
+
+  (name, value) = try split_field(field)
+  if name.equals_no_case_ascii(wanted) { value } else { none }
+}
+
 // The values of the fields that have one name, from the top of the header down.
 pub type Values { fields: [[u8]], name: Str }
 
 pub Values is Iterator {
   fn next(edit self) -> [u8]? {
     for index, field in @fields {
-      (name, value) = split_field(field) else continue
-      if name.equals_no_case_ascii(@name) {
-        @fields = @fields[index + 1..]
-        return value
-      }
+      value = value_if_named(field, @name) else continue
+      @fields = @fields[index + 1..]
+      return value
     }
 
     none
   }
+}
+
+// An iterator's own `last` would pass every field, and Content-Length is usually near the bottom.
+pub fn Values.last(self) -> [u8]? {
+  value_if_named(try @fields.last_where(field => value_if_named(field, @name) is not none), @name)
 }
 
 pub fn values(fields: [[u8]], name: Str) -> Values { Values { fields, name } }

@@ -9,4 +9,5 @@ test "a field has the lines that continue it, and the header ends at an empty li
 test "a name's values come in the header's order, whatever the case of its letters" {
   found = values(fields("To: a\nTo\nX-To: b\nto :c\n d\n\nTo: e\n"), "TO")
   expect found.map(value => value.utf8_lossy()) == [" a", "c\n d"]
+  expect found.last()?.utf8_lossy() == "c\n d"
 }
