@@ -2,8 +2,8 @@
 
 ## Rules that must always hold
 1. A message that I flagged, that matches a `keep` rule or that's recent is never dropped, whatever my
-   `drop` rules say. Nor is one with no receipt time, or whose start or end is found to be in doubt. That's
-   kept whole, and I'm told about it.
+   `drop` rules say. Nor is one with no receipt time, which I'm told about, or any part of one whose start
+   or end is found to be in doubt.
 2. Of its messages that match no `drop` rule, each day, week and month that I asked to keep still has
    the earliest, the earliest that isn't marked deleted, and the earliest that's neither bulk nor marked
    deleted. The first in the file wins a tie. The rest are dropped, and so are those that match, unless
@@ -25,69 +25,93 @@
     that aren't UTF-8 are read as U+FFFD.
 
 ## Other rules
+
+### The schedule
+- The weekly and the monthly tier usually begin partway through a week or a month. That part counts
+  as the first of the N.
 - A week that spans two months also keeps what the new month will keep, or a nightly run would drop it
   before the monthly tier could. With `--months 0` it keeps only its own.
 - A flag or a `keep` rule doesn't change whether a message competes, so neither ever changes what happens
   to another message. One that matches a `drop` rule doesn't compete even if it's kept.
-- A `drop` rule doesn't drop a folder's own data. Mail that's kept in spite of a `drop` rule gets no warning
-  for that.
-- The receipt time is the date on the From line, and never the Date or Received field, which a sender can
-  write. An archive whose From lines have no dates is kept whole.
-- A header's own date is in UTC if it has no zone or an unknown one.
+- Dovecot's or Alpine's folder data, which has an X-IMAP field, is kept wherever it is in the file, in spite
+  of any `drop` rule. It takes no message's place, and isn't reported as having no time.
+
+### Flags and deletion marks
 - A message is flagged if X-Status has an F, X-Mozilla-Status has Thunderbird's star, X-Evolution's
-  number has bit 0x8, or X-Gmail-Labels has `Starred`. If a field is repeated, any of them counts. Gmail's
-  star counts only in English.
-- A message is marked deleted if X-Status has a D, X-Mozilla-Status has bit 0x8, or X-Evolution's number
-  has bit 0x2. If a field is repeated, any of them counts. The mark never drops a message that's flagged,
-  matches a `keep` rule, is recent or is the earliest of all.
+  number has bit 0x8, or X-Gmail-Labels has `Starred`.
+- It's marked deleted if X-Status has a D, X-Mozilla-Status has bit 0x8, or X-Evolution's number has bit
+  0x2. The mark never drops a message that's flagged, matches a `keep` rule, is recent or is the earliest of
+  all. Deleting a message after its rivals were dropped doesn't bring them back.
+- If one of those fields is repeated, any of them counts.
 - X-Evolution's number is in hexadecimal, and comes after the last dash that's before any semicolon.
+
+### Receipt times
+- The receipt time is never taken from the Date or Received field, which a sender can write. So an archive
+  whose From lines have no dates is kept whole.
 - A From line's date is in UTC unless it has a numeric offset. It may say `GMT` or `UTC`, in capitals,
   before or after the year, and missing seconds are zero. One that can't be read, as with another zone
   name such as PST, is no receipt time. Nor is a placeholder: any date before 1971, or git's.
-- The weekly and the monthly tier usually begin partway through a week or a month. That part counts
-  as the first of the N.
-- A message that has an unquoted From line inside it, with a field anywhere in the paragraph below, is
-  kept and reported. It may be two messages that couldn't be told apart. A From line of the usual kinds
-  counts even at the end of another line, as after an interrupted delivery, or among lines that end in CR
-  alone. A web address isn't a field.
-- Nothing else counts as a second message, since ordinary mail would then be kept and reported for good.
-  So these don't: "From" and a tab, an unusual From line that has no header or is joined to another line,
-  and a From line that's joined to a quoting `>` or, if it has no time, to a space in a subject.
-- A whole message that's pasted into another, From line and all, is a message of its own, unless it's
-  quoted, is inside a correct Content-Length or has a From line that's in doubt.
-- A Content-Length is correct if, past any empty lines, the file ends there or "From " comes next, or a
-  torn start of that. All that it covers is one message. If the field is repeated, the last one counts.
-- A From line that fails the test for having no empty line above it is taken to have no header. A line of
-  spaces isn't empty, and the header of a second message that one may hold counts as a header.
+- For the 720-hour test, the header's date is the one after the last semicolon of its first Received field,
+  or with no Received field, its first Date field's. It's in UTC if it has no zone or an unknown one.
+
+### Where a message starts and ends
 - The file's first line may be an unusual From line, if it has just one word after "From", as `From root`
   does, or has a header below it. That message has no receipt time. Any other such file isn't an mbox.
 - A message after the first that has no header is kept and reported, and takes no other's place. It may
   be the end of the message before it, so that one is kept too, and reported unless it's flagged or matches
   a `keep` rule. A header needs a Date, From, Message-ID, Received, Return-Path, Status, Subject or To
   field, or one that begins with `X-`.
-- Dovecot's or Alpine's folder data, which has an X-IMAP field, is kept wherever it is in the file. It
-  takes no message's place, and isn't reported as having no time.
-- In a listing or a warning, each tab in a subject is a space, and any other control character is U+FFFD.
-- A message that matches a `keep` rule is still reported if it has no receipt time, may hold a second
-  message or has no header.
+- A From line with no empty line just above it starts a message only if it's outside any header, and the
+  header below it has a From field. Otherwise it's as if it had no header. A line of spaces isn't empty,
+  and the header of a second message that one may hold counts as a header.
+- A message that has an unquoted From line inside it, with a field anywhere in the paragraph below, is
+  kept and reported. It may be two messages that couldn't be told apart. A From line of the usual kinds
+  counts even at the end of another line, as after an interrupted delivery, or among lines that end in CR
+  alone. A web address isn't a field. Nothing else counts, since ordinary mail would then be kept for good.
+- All that a correct Content-Length covers is one message. If the field is repeated, the last one counts.
+
+### The user's rules
+- A rules file is in UTF-8, comments and all, and its lines end in LF or CR LF. A line is bad if it has a CR
+  with anything but white space after it, even in a comment.
+- A rules file that can't be read stops the run with 1. Giving `--rules` twice stops it with 2.
+- A tab inside a `from`, `to` or `has` value is as bad as a space. A subject is matched once it's decoded,
+  with its tabs as spaces, so a `subject` value with a tab inside it matches nothing.
+- Characters other than ASCII letters match exactly. If a field is repeated, any of them counts. The body,
+  display names and comments never do.
+- A message that matches `keep` and `bulk` rules is kept, and counts as bulk. `keep` overrides a deletion
+  mark, and `drop` overrides `bulk`.
 - A rule has matched if any message of the archive meets its test, even one that's kept anyway, is
-  dropped, or matches an earlier rule too.
-- In a rules file, a comment has to be UTF-8 too. A tab inside a `from`, `to` or `has` value is as bad
-  as a space, and a `subject` value with a tab inside it matches nothing.
+  dropped, or matches an earlier rule too. One that hasn't is warned about, and the run goes on.
 - A domain is what follows the last `@`. It can't be empty, begin with a dot or hold a quotation mark.
 - Quotation marks in an address don't count for a match, so `"ann"@example.com` is `ann@example.com`.
   One after a backslash does. `""@example.com` is one address, since only a value that's written
-  beginning with `@` covers a domain.
+  beginning with its one `@` covers a domain.
 - Comments, and spaces around its dots and its `@`, aren't part of an address, and aren't listed.
-- Every comma separates Gmail's labels, even inside quotation marks. A label that's folded with a tab
-  has a space there.
+- A malformed address is taken as it stands if it ends in `@` and a domain, and is otherwise ignored by
+  rules and listings, as `root` is. So is everything from a `<` that has no `>`.
+- Labels come from X-Gmail-Labels, and tags from X-Mozilla-Keys. A comma separates labels even inside
+  quotation marks, and a label that's folded with a tab has a space there.
+
+### Listings and warnings
+- `-n` is short for `--dry-run`. Only the listing goes to standard output.
+- The reason for a message that a `drop` rule takes is the first such rule in the file that matches, as in
+  `dropped by line 4`, even if the schedule would have dropped it anyway.
+- The sender that's shown is the From field's first address, or else the From line's sender.
+- Each tab in a subject is shown as a space, and any other control character as U+FFFD.
+- A message that matches a `keep` rule is still reported if it has no receipt time, may hold a second
+  message or has no header. Mail that's kept in spite of a `drop` rule gets no warning for that.
+
+### Replacing the archive
 - If nothing is dropped, the archive isn't rewritten. If everything is, it's left as an empty file.
 - The pruned archive keeps the original's permissions. A symbolic link to it is followed, and stays.
   Another hard link to it keeps the old archive.
-- Any change to the archive during a real run stops the swap, even one to its permissions. On a disk
-  that keeps times in whole seconds, a run waits two seconds before it reads, so that a change shows.
+- Any change to the archive during a real run stops the swap, even one to its permissions. So does another
+  program that holds an fcntl lock on it or, on Linux, has it open for writing.
+- On a disk that keeps times in whole seconds, a run waits two seconds before it reads, so that a change
+  shows.
+- A dry run, or one that drops nothing, ignores the dot-lock.
+- A run's dot-lock is an empty file. If it can't be created or removed, the run exits with 1, though in
+  the second case the archive may have been pruned.
 - A kill or a failing disk may leave a hidden copy beside the archive. The next run that drops mail
   removes it.
 - Ctrl-C, any other signal that ends a run and a power cut all count as a kill.
-- A run's dot-lock is an empty file. If it can't be created or removed, the run exits with 1, though in
-  the second case the archive may have been pruned.
